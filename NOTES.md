@@ -1,0 +1,16 @@
+# Notes
+
+## Open questions about the spec
+- How long is "a few words"? Here it's as much as the paper holds with windows that can be cut by
+  hand. A longer message is refused, and never shrunk further or cut short.
+- "Seen straight on" is taken to mean along lines square to the face, as from across a room. From
+  close up, or from the side, one can peek behind the face and find letters in the open box.
+
+## Rules that must always hold
+1. When the box is flat, I can read my whole message, each letter in a window of its own.
+2. When the box is open, I can't see any part of any letter, and there's a star in each one's window.
+3. The letters leave one after another. None comes back, or turns up in another window on its way.
+4. Every tab meets its partner, however far the box is open.
+5. Nothing passes through anything else as the box opens and shuts.
+6. I can cut every window by hand, and the card between the windows holds.
+7. What I print is that box: at true size, whole, and inside my printer's margins.
