@@ -14,6 +14,7 @@ pub const tab_width = 80
 pub const probe_size = 280
 pub const min_depth = 300
 const deck_width = 400
+pub const strut_reach = deck_width + tab_width
 const jacket_inset = 15  // This keeps the jacket out of the wall's two hinges.
 
 pub type Span = Int where 1000 <= it <= 10_000
@@ -204,4 +205,14 @@ pub proof fn nothing_sticks_out(shape: Shape, panel: Panel, distance: Int) {
   require 0 <= distance <= shape.width_of(panel)
   claim 0 <= spot(shape, panel, distance).across <= shape.width
   claim 0 <= spot(shape, panel, distance).deep <= shape.depth
+}
+
+// Seen straight on, only the face is ever in front of the sky between the strut and the right tab.
+// The other parts stay to one side of that stretch, and are no deeper than the sky.
+pub proof fn the_sky_is_clear(shape: Shape, panel: Panel, distance: Int) {
+  require 0 <= distance <= shape.width_of(panel), panel is not :face | :sky
+  claim spot(shape, panel, distance).across <= strut_reach
+    or spot(shape, panel, distance).across == shape.width
+    or (spot(shape, panel, distance).across >= shape.width - tab_width
+      and spot(shape, panel, distance).deep == shape.depth)
 }

@@ -1,0 +1,44 @@
+const shape = Shape { width: 2200, height: 1860, depth: 400 }
+
+// A letter that's 5 mm by 7, whose window is `length` long and ends at `right`.
+fn slot(right: Int, top: Int, length: Int) -> Slot {
+  Slot {
+    glyph: font.glyph("O") else panic("the font has an O"),
+    window: Rect.at(right - length, top, length, 100),
+    ink: Rect.at(right - 65 - shape.depth, top + 15, 50, 70),
+    star: Rect.at(right - length + 15, top + 15, 70, 70),
+  }
+}
+
+fn is_approved(first: Slot, second: Slot) -> Bool {
+  Plan.approve(shape, [first, second]) is not none
+}
+
+test "a plan at the very limits is approved, and one just past any of them isn't" {
+  first = slot(1500, 100, 385)
+  second = slot(1500, 230, 375)
+  expect is_approved(first, second)
+  expect not is_approved(slot(1500, 99, 385), second)   // It's too near the edge.
+  expect not is_approved(slot(1500, 100, 386), second)  // It's still there in a box that leans.
+  expect not is_approved(first, slot(1500, 229, 375))   // The bridge is too thin.
+  expect not is_approved(first, slot(1500, 230, 376))   // They leave too close together.
+  expect not is_approved(first, Slot { ..second, ink: second.ink.moved(1) })
+  expect is_approved(first, slot(1500, 230, 100))
+  expect not is_approved(first, slot(1500, 230, 99))
+}
+
+test "a letter may not slide into its neighbour's window, or the probe's" {
+  expect is_approved(slot(1500, 100, 385), slot(1995, 100, 100))
+  expect not is_approved(slot(1500, 100, 385), slot(1994, 100, 100))
+
+  right = porthole(shape).right + 495
+  expect is_approved(slot(1500, 100, 385), slot(right, 900, 100))
+  expect not is_approved(slot(1500, 100, 385), slot(right - 1, 900, 100))
+}
+
+test "a star may not show in the flat box" {
+  first = slot(1500, 100, 385)
+  second = slot(1995, 100, 375)
+  expect is_approved(first, second)
+  expect not is_approved(Slot { ..first, star: first.star.moved(100) }, second)
+}
