@@ -1,0 +1,24 @@
+// The sizes of card, turned sideways. All lengths are in tenths of a millimetre.
+import ./fold { Depth, Shape }
+
+pub const margin = 70  // Home printers can't reach the edge.
+const caption_height = 100
+
+pub table Paper | title: Str | width: Int | height: Int {
+  a4            | "A4"       | 2970       | 2100
+  letter        | "Letter"   | 2794       | 2159
+  a3            | "A3"       | 4200       | 2970
+  tabloid       | "Tabloid"  | 4318       | 2794
+}
+
+// Any deeper, and the walls would take too much of the sheet from the face.
+pub fn Paper.max_depth(self) -> Depth { @width / 50 * 10 }
+
+// The largest box of this depth whose face, right wall and two tabs fit on one sheet.
+pub fn Paper.shape(self, depth: Depth) -> Shape {
+  Shape {
+    width: @width - 2 * margin - 2 * fold.tab_width - depth,
+    height: (@height - 2 * margin - caption_height) / 20 * 20,
+    depth,
+  }
+}
