@@ -12,6 +12,7 @@
 
 pub const tab_width = 80
 pub const probe_size = 280
+pub const strut_height = 120
 pub const min_depth = 300
 const deck_width = 400
 pub const strut_reach = deck_width + tab_width
@@ -49,6 +50,16 @@ pub fn Shape.width_of(self, panel: Panel) -> Int {
     :riser => @hover()
     :probe => probe_size
     :jacket => @depth - 2 * jacket_inset
+  }
+}
+
+// Every panel is centred on the same level, half way up the box.
+pub fn Shape.height_of(self, panel: Panel) -> Int {
+  match panel {
+    :left_tab | :face | :right_wall | :right_tab | :left_wall | :sky => @height
+    :wall_foot | :deck | :riser | :sky_foot => strut_height
+    :probe => probe_size
+    :jacket => @height - 2 * jacket_inset
   }
 }
 

@@ -1,0 +1,172 @@
+// The three sheets to print, with their cuts, creases and glue marks.
+import markup
+import ./art
+import ./fold { Fold, Panel, Shape }
+import ./layout { Design }
+import ./message
+import ./outline
+import ./paper
+import ./plan
+import ./rect { Rect }
+import ./svg
+
+const pencil = "#222222"
+const glue_color = "#ece7dc"
+
+pub fn face(design: Design) -> Text {
+  sheet(design, "1 of 3: the face", [piece(design, :left_tab, paper.margin, paper.margin)])
+}
+
+pub fn sky(design: Design) -> Text {
+  left = paper.margin + fold.tab_width
+  sheet(design, "2 of 3: the sky", [piece(design, :left_wall, left, paper.margin)])
+}
+
+pub fn probe(design: Design) -> Text {
+  shape = design.plan.shape
+  left = paper.margin + shape.depth + 100
+  strut_end = left + strip_from(:wall_foot).sum(panel => shape.width_of(panel))
+  probe_left = strut_end + 200
+  sheet(design, "3 of 3: the probe", [
+    piece(design, :jacket, paper.margin, paper.margin),
+    svg.text(left - 100, paper.margin + 40, 36, pencil, "F: the jacket"),
+    piece(design, :wall_foot, left, 260),
+    svg.text(left + fold.tab_width / 2, 245, 36, pencil, Panel.wall_foot.letter, :middle),
+    svg.text(strut_end - fold.tab_width / 2, 245, 36, pencil, Panel.sky_foot.letter, :middle),
+    svg.text((left + strut_end) / 2, 450, 36, pencil, "the strut", :middle),
+    piece(design, :probe, probe_left, 180),
+    svg.text(probe_left + fold.probe_size + 40, 330, 36, pencil, "E: the probe"),
+    svg.moved(left, 620, instructions()),
+  ])
+}
+
+const steps: List<Text> = [
+  "1. Print all three sheets on card at 100%, and check the 50 mm rule on each.",
+  "2. Score the creases, each marked by a tick. Cut out the five pieces, and every crossed window.",
+  "3. Bend each crease both ways. Leave dash-dot creases as mountains, and dashed as valleys.",
+  "4. Lay the sky flat. Glue the backs of the strut's ends, and only those, to marks C and D.",
+  "5. Glue the probe to mark E, with its dish to the right.",
+  "6. Glue the jacket to the blank back of the sky's narrow wall, clear of the crease.",
+  "7. Fold tabs A and B right under the face, and glue their printed sides.",
+  "8. Lay the face on the sky, edge to edge, with A on A and B on B. Your message shows.",
+  "9. When it's dry, ease the two long edges toward each other until the box stands square.",
+  "The first time, reach in and lift the strut, so that it pops forward like a step.",
+]
+
+fn instructions() -> Html {
+  var lines: List<Html> = [svg.text(0, 0, 56, pencil, "Last Message in Paper")]
+  for i, step in steps { lines.push(svg.text(0, 90 + 62 * i, 38, pencil, step)) }
+  Html.join(lines)
+}
+
+fn sheet(design: Design, name: Str, content: [Html]) -> Text {
+  baseline = design.paper.height - paper.margin - 10
+  right = design.paper.width - paper.margin - 10
+  caption = "Sheet {name}. Print on {design.paper.title} card at 100%."
+  footer = [
+    svg.text(paper.margin, baseline, 30, pencil, caption),
+    svg.stroke("M{right - 500} {baseline - 20} v20 h500 v-20", pencil, 2.0),
+    svg.text(right - 520, baseline, 30, pencil, "50 mm", :end),
+  ]
+
+  // Without this, a browser adds margins of its own and shrinks the sheet to fit them.
+  page: Html = "<style>@page \{ margin: 0; size: landscape }</style>"
+  words = design.rings.map(ring => message.spell(ring.words)).join(" ")
+  parts = [page, Html.join(content), Html.join(footer)]
+  svg.document("{words} (sheet {name})", design.paper.width, design.paper.height, parts)
+}
+
+// The panels of one piece of card, from left to right.
+fn strip_from(first: Panel) -> List<Panel> {
+  var panels: List<Panel> = [first]
+  while fold.crease_after(panels[panels.size - 1]) is some((_, next)) { panels.push(next) }
+  panels
+}
+
+fn piece(design: Design, first: Panel, left: Int, top: Int) -> Html {
+  shape = design.plan.shape
+  panels = strip_from(first)
+  var printed = List<Html>(), creases = List<Html>(), x = 0
+  for panel in panels {
+    printed.push("""
+      <g id="{panel.name}" transform="translate({x} 0)">{printed_side(design, panel)}</g>
+      """)
+    x += shape.width_of(panel)
+    if fold.crease_after(panel) is some((kind, _)) {
+      creases.push(crease(kind, x, shape.height_of(panel)))
+    }
+  }
+
+  """
+    <g class="piece" transform="translate({left} {top})">{printed}{creases}
+    <polygon class="cut" points="{svg.points(outline.corners(shape, panels))}" fill="none" stroke="{pencil}" stroke-width="2"/></g>
+    """
+}
+
+fn printed_side(design: Design, panel: Panel) -> Html {
+  shape = design.plan.shape
+  if shape.joint(panel) is some(joint) and joint.side is :printed {
+    return glue_patch(shape, panel, outline.corners(shape, [panel]))
+  }
+
+  var parts: List<Html> = [art.panel(design, panel)]
+  for other in Panel.all {
+    joint = shape.joint(other) else continue
+    if joint.partner == panel and joint.partner_side is :printed {
+      down = (shape.height_of(panel) - shape.height_of(other)) / 2
+      parts.push(svg.moved(joint.at, down, glue_mark(shape, other)))
+    }
+  }
+
+  if panel is :face { parts.push(windows(design)) }
+  Html.join(parts)
+}
+
+// The mark is a little smaller than the tab that covers it, so that none of it shows afterward.
+fn glue_mark(shape: Shape, tab: Panel) -> Html {
+  inset = 6
+  (width, height) = (shape.width_of(tab), shape.height_of(tab))
+  top = match tab {
+    :left_tab | :right_tab => outline.tab_taper
+    :probe => (height - fold.strut_height) / 2 + inset
+    else => inset
+  }
+
+  (right, bottom) = (width - inset, height - top)
+  glue_patch(shape, tab, [(inset, top), (right, top), (right, bottom), (inset, bottom)])
+}
+
+fn glue_patch(shape: Shape, tab: Panel, corners: [(Int, Int)]) -> Html {
+  (x, y) = (shape.width_of(tab) / 2, shape.height_of(tab) / 2 + 16)
+  """
+    <g class="glue"><polygon points="{svg.points(corners)}" fill="{glue_color}"/>{svg.text(x, y, 46, pencil, tab.letter, :middle)}</g>
+    """
+}
+
+// The line is faint, as it stays on the finished box. The tick below it is cut away.
+fn crease(kind: Fold, x: Int, height: Int) -> Html {
+  dashes = match kind {
+    :mountain => "30 12 2 12"
+    :valley => "16 14"
+  }
+
+  """
+    <line class="{kind.name}" x1="{x}" y1="0" x2="{x}" y2="{height}" stroke="#7f8cc0" stroke-width="2" stroke-dasharray="{dashes}"/>
+    {svg.stroke("M{x} {height + 6} v24", pencil, 2.0)}
+    """
+}
+
+fn windows(design: Design) -> Html {
+  shape = design.plan.shape
+  var cuts: List<Html> = [window(outline.porthole(shape), plan.porthole(shape))]
+  for slot in design.plan.slots { cuts.push(window(outline.window(slot.window), slot.window)) }
+  Html.join(cuts)
+}
+
+fn window(path: Str, bounds: Rect) -> Html {
+  (x, y) = (bounds.left + bounds.width() / 2, bounds.top + bounds.height() / 2)
+  """
+    <path class="window" d="{path}" fill="#ffffff" stroke="{pencil}" stroke-width="2"/>
+    {svg.stroke("M{x - 20} {y - 20} l40 40 m0 -40 l-40 40", "#999999", 2.0)}
+    """
+}
