@@ -22,6 +22,8 @@ pub data Ring { radius: Int, words: List<Word> }
 pub data Design { paper: Paper, plan: Plan, rings: List<Ring>, unit: Int }
 pub type TooLong {}
 
+pub fn Design.text(self) -> Text { @rings.map(ring => message.spell(ring.words)).join(" ") }
+
 pub fn arrange(words: Message, paper: Paper) -> Design {
   // Each letter needs its own moment to leave. This spares a very long message the search.
   if letter_count(words) * plan.min_step > paper.max_depth() { fail TooLong {} }

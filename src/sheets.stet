@@ -3,7 +3,6 @@ import markup
 import ./art
 import ./fold { Fold, Panel, Shape }
 import ./layout { Design }
-import ./message
 import ./outline
 import ./paper
 import ./plan
@@ -71,9 +70,8 @@ fn sheet(design: Design, name: Str, content: [Html]) -> Text {
 
   // Without this, a browser adds margins of its own and shrinks the sheet to fit them.
   page: Html = "<style>@page \{ margin: 0; size: landscape }</style>"
-  words = design.rings.map(ring => message.spell(ring.words)).join(" ")
   parts = [page, Html.join(content), Html.join(footer)]
-  svg.document("{words} (sheet {name})", design.paper.width, design.paper.height, parts)
+  svg.document("{design.text()} (sheet {name})", design.paper.width, design.paper.height, parts)
 }
 
 // The panels of one piece of card, from left to right.

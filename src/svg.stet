@@ -18,6 +18,8 @@ pub fn path_data(steps: [Step]) -> Text {
 
 pub fn points(corners: [(Int, Int)]) -> Text { corners.map(((x, y)) => "{x},{y}").join(" ") }
 
+pub fn polygon(corners: [(Int, Int)]) -> Text { "M{points(corners)} Z" }
+
 pub fn fill(area: Rect, color: Str) -> Html {
   """
     <rect x="{area.left}" y="{area.top}" width="{area.width()}" height="{area.height()}" fill="{color}"/>
@@ -27,6 +29,21 @@ pub fn fill(area: Rect, color: Str) -> Html {
 pub fn stroke(path: Str, color: Str, width: F64) -> Html {
   """
     <path d="{path}" fill="none" stroke="{color}" stroke-width="{number(width)}"/>
+    """
+}
+
+pub fn shape(path: Str, color: Str) -> Html { "<path d='{path}' fill='{color}'/>" }
+
+pub fn ring(centre: Point, radius: F64, color: Str, width: F64) -> Html {
+  """
+    <circle cx="{number(centre.x)}" cy="{number(centre.y)}" r="{number(radius)}" fill="none" stroke="{color}" stroke-width="{number(width)}"/>
+    """
+}
+
+// Shows only what's inside the path, less any holes in it. The name has to be unique in the file.
+pub fn clipped(name: Literal, path: Str, content: Html) -> Html {
+  """
+    <clipPath id="{name}-edge"><path d="{path}" clip-rule="evenodd"/></clipPath><g clip-path="url(#{name}-edge)">{content}</g>
     """
 }
 

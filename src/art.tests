@@ -1,0 +1,24 @@
+import ./message
+import ./paper { Paper }
+
+fn design_for(text: Str, paper: Paper = :a4) -> Design {
+  layout.arrange(message.parse(text), paper)
+}
+
+test "every panel can be drawn, from the largest letters to the smallest" {
+  text = each("I", "GOOD NIGHT EARTH", "THANK YOU FOR LISTENING")
+  design = design_for(text, each(Paper.letter, :tabloid))
+  for which in Panel.all {
+    drawing = panel(design, which).into_text()
+    expect not drawing.contains("NaN") and not drawing.contains("Infinity")
+    letters = if which is :sky { design.plan.slots.size } else { 0 }
+    expect drawing.count("class='letter'") == letters
+    expect drawing.count("class='star'") >= letters
+  }
+}
+
+test "the face is dyed indigo, ochre and orange, and each message cracks its own way" {
+  drawing = panel(design_for("SO LONG"), :face).into_text()
+  expect [indigo, ochre, orange].all(dye => drawing.contains(dye))
+  expect drawing != panel(design_for("GO LONG"), :face).into_text()
+}
