@@ -5,6 +5,7 @@ import system
 import ./layout { Design }
 import ./message { Message }
 import ./paper { Paper }
+import ./preview
 import ./sheets
 
 // Writes SVG sheets for a shadow box that spells your farewell when flat, and loses it as it opens.
@@ -26,6 +27,8 @@ fn files(design: Design) -> List<(Text, Text)> {
     ("1-face.svg", sheets.face(design)),
     ("2-sky.svg", sheets.sky(design)),
     ("3-probe.svg", sheets.probe(design)),
+    ("preview.svg", preview.stages(design)),
+    ("opening.svg", preview.animation(design)),
   ]
 }
 
@@ -75,5 +78,6 @@ fn main() -> u8 {
   Console.print(
     "Print the three sheets in {options.out?.text() else "box"} on {options.paper.title} card at 100%."
   )
+  Console.print("To see it first, open preview.svg or opening.svg.")
   0
 }

@@ -9,13 +9,14 @@ fn refusal(problem: Str) -> CommandResult {
   CommandResult { exit_code: 1, stderr: "last-message: {problem}\n" }
 }
 
-test "it writes three sheets, and the same ones each time" with scenarios {
+test "it writes three sheets and two pictures, and the same ones each time" with scenarios {
   with_tool(() => {
     expect run_command("good night earth") == CommandResult {
       stdout: """
         GOOD NIGHT EARTH
         The box is 234 x 186 x 33 mm.
         Print the three sheets in box on A4 card at 100%.
+        To see it first, open preview.svg or opening.svg.
 
         """,
     }
@@ -25,6 +26,9 @@ test "it writes three sheets, and the same ones each time" with scenarios {
       expect read_file("box/{name}") is some(sheet) and sheet.contains(`width="297mm"`)
       expect read_file("a/b/{name}") == read_file("box/{name}")
     }
+
+    expect read_file("box/preview.svg") is some(stages) and stages.contains("Open, from above")
+    expect read_file("box/opening.svg") is some(film) and film.contains("<animateTransform")
   })
 }
 

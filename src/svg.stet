@@ -61,8 +61,18 @@ pub fn text(x: Int, y: Int, size: Int, color: Str, words: Str, anchor: Anchor = 
 
 // A whole file, which prints at its true size.
 pub fn document(title: Str, width: Int, height: Int, content: [Html]) -> Text {
+  size = ("{number(F64(width) / 10.0)}mm", "{number(F64(height) / 10.0)}mm")
+  file(title, size, width, height, content)
+}
+
+// A whole file, which fills the window that it's shown in.
+pub fn picture(title: Str, width: Int, height: Int, content: [Html]) -> Text {
+  file(title, ("100%", "100%"), width, height, content)
+}
+
+fn file(title: Str, size: (Text, Text), width: Int, height: Int, content: [Html]) -> Text {
   page: Html = """
-    <svg xmlns="http://www.w3.org/2000/svg" width="{number(F64(width) / 10.0)}mm" height="{number(F64(height) / 10.0)}mm" viewBox="0 0 {width} {height}" font-family="Helvetica, Arial, sans-serif" stroke-linecap="round" stroke-linejoin="round">
+    <svg xmlns="http://www.w3.org/2000/svg" width="{size.0}" height="{size.1}" viewBox="0 0 {width} {height}" font-family="Helvetica, Arial, sans-serif" stroke-linecap="round" stroke-linejoin="round">
     <title>{title}</title>
     {content}
     </svg>

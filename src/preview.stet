@@ -1,0 +1,161 @@
+// Pictures of the finished box, folded from the same panels that the sheets print.
+import markup
+import ./art
+import ./fold { Panel, Shape }
+import ./layout { Design }
+import ./outline
+import ./plan
+import ./rect { Rect }
+import ./svg
+
+const wall_color = "#efe6d4"
+const caption_color = "#1c2a6b"
+const border = 120
+
+// What can be seen from the front or the right, in the order that it's painted.
+const far_to_near: List<Panel> = [
+  :sky,
+  :left_wall,
+  :sky_foot,
+  :wall_foot,
+  :riser,
+  :deck,
+  :probe,
+  :right_wall,
+  :face,
+]
+
+// The sky's offset, and how far to the right and above the eye is, in radians.
+data View { offset: Int, yaw: F64 = 0.0, pitch: F64 = 0.0 }
+
+// Five moments of the opening, seen straight on, and then the open box from above.
+pub fn stages(design: Design) -> Text {
+  (shape, slots) = (design.plan.shape, design.plan.slots)
+  var frames: List<(View, Text)> = [(View { offset: shape.depth }, "Flat: {design.text()}")]
+  for thirds in [2, 1, 0] {
+    // The letter after this one has just gone.
+    last = slots[(slots.size - 1) * thirds / 3]
+    offset = plan.last_glimpse(last) + min(last.ink.width() / 2, pause(design))
+    frames.push((View { offset }, "Opening: {still_heard(design, offset)}"))
+  }
+
+  frames.push((View { offset: 0 }, "Open"))
+  frames.push((View { offset: 0, yaw: 0.09, pitch: 0.5 }, "Open, from above"))
+
+  (width, height) = (shape.width + shape.depth + border, shape.height + 3 * border)
+  page = Rect.at(0, 0, 3 * width + border, 2 * height + border)
+  var parts: List<Html> = [svg.fill(page, wall_color), panels(design)]
+  for i, (view, caption) in frames {
+    label = svg.text(0, shape.height + 210, 100, caption_color, caption)
+    parts.push(
+      svg.moved(border + i % 3 * width, border + i / 3 * height, "{box(shape, view)}{label}")
+    )
+  }
+
+  svg.picture(design.text(), page.width(), page.height(), parts)
+}
+
+// How far the sky slides between two letters' exits.
+fn pause(design: Design) -> Int {
+  [first, second, ..] = design.plan.slots[..] else return design.plan.shape.depth
+  plan.last_glimpse(second) - plan.last_glimpse(first)
+}
+
+// The part of the message that's still in its windows.
+fn still_heard(design: Design, offset: Int) -> Text {
+  var heard = "", at = 0
+  for word in design.rings.flat_map(ring => ring.words) {
+    for glyph in word {
+      if offset > plan.last_glimpse(design.plan.slots[at]) { heard += glyph.text }
+      at += 1
+    }
+
+    heard += " "
+  }
+
+  heard.trim()
+}
+
+// The box seen straight on, opening and shutting for ever.
+pub fn animation(design: Design) -> Text {
+  shape = design.plan.shape
+  page = Rect.at(0, 0, shape.width + shape.depth + 2 * border, shape.height + 2 * border)
+  var moving = List<Html>()
+  for panel in far_to_near {
+    stance = shape.stance(panel)
+    var drawn: Html = "<use href='#panel{Int(panel)}'/>"
+    if stance.heading is :back { drawn = turning(drawn) }
+    if stance.start.deep > 0 { drawn = sliding(stance.start.deep, drawn) }
+    moving.push(svg.moved(stance.start.across, top_of(shape, panel), drawn))
+  }
+
+  parts = [svg.fill(page, wall_color), panels(design), svg.moved(border, border, Html.join(moving))]
+  svg.picture(design.text(), page.width(), page.height(), parts)
+}
+
+fn turning(content: Html) -> Html {
+  motion: Html = """
+    <animateTransform attributeName="transform" type="scale" values="1 1;1 1;0 1;0 1;1 1" keyTimes="0;.12;.7;.86;1" dur="16s" repeatCount="indefinite"/>
+    """
+  "<g>{motion}{content}</g>"
+}
+
+// Html takes no data in an animation's values, so this slides by 1 in a space stretched to suit.
+fn sliding(distance: Int, content: Html) -> Html {
+  motion: Html = """
+    <animateTransform attributeName="transform" type="translate" values="1 0;1 0;0 0;0 0;1 0" keyTimes="0;.12;.7;.86;1" dur="16s" repeatCount="indefinite"/>
+    """
+  shrink = "{1.0 / F64(distance)}"
+  shrunk: Html = "<g transform='scale({shrink} 1)'>{content}</g>"
+  "<g transform='scale({distance} 1)'><g transform='translate(1 0)'>{motion}{shrunk}</g></g>"
+}
+
+// Defines each panel as it is once it's been cut out.
+fn panels(design: Design) -> Html {
+  var defined = List<Html>()
+  for panel in far_to_near {
+    printed = art.panel(design, panel)
+    cut = if panel is :face {
+      svg.clipped("windows", pierced_face(design), printed)
+    } else {
+      printed
+    }
+
+    defined.push("<g id='panel{Int(panel)}'>{cut}</g>")
+  }
+
+  "<defs>{defined}</defs>"
+}
+
+fn pierced_face(design: Design) -> Text {
+  shape = design.plan.shape
+  windows = design.plan.slots.map(slot => outline.window(slot.window)).join(" ")
+  "{svg.polygon(outline.corners(shape, [:face]))} {outline.porthole(shape)} {windows}"
+}
+
+fn top_of(shape: Shape, panel: Panel) -> Int { (shape.height - shape.height_of(panel)) / 2 }
+
+// Where a step across the face and along a wall takes the eye, to the right and down.
+fn View.project(self, shape: Shape, across: Int, deep: Int) -> (F64, F64) {
+  lean = F64(@offset) / F64(shape.depth)
+  x = F64(across) + F64(deep) * lean
+  z = F64(deep) * (1.0 - lean * lean).sqrt()
+  (x * @yaw.cos() + z * @yaw.sin(), (x * @yaw.sin() - z * @yaw.cos()) * @pitch.sin())
+}
+
+fn box(shape: Shape, view: View) -> Html {
+  headroom = F64(shape.depth) * view.pitch.sin()
+  var placed = List<Html>()
+  for panel in far_to_near {
+    stance = shape.stance(panel)
+    (x, y) = view.project(shape, stance.start.across, stance.start.deep)
+    (run, fall) = view.project(shape, stance.heading.across, stance.heading.deep)
+    if run < 0.001 { continue }  // It's seen edge on.
+    upright = view.pitch.cos()
+    numbers = [run, fall, 0.0, upright, x, y + F64(top_of(shape, panel)) * upright + headroom]
+    matrix = numbers.map(number => "{number.round_to(5)}").join(" ")
+    placed.push("<use href='#panel{Int(panel)}' transform='matrix({matrix})'/>")
+  }
+
+  Html.join(placed)
+}

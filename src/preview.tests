@@ -1,0 +1,27 @@
+import ./message
+
+fn design_for(text: Str) -> Design { layout.arrange(message.parse(text), :a4) }
+
+test "the stages show the message being lost from its end" {
+  picture = stages(design_for("good night earth"))
+  captions = picture.split_text("</text>").map(part => part.cut_last('>').1 else "")
+  expect captions[..6] == [
+    "Flat: GOOD NIGHT EARTH",
+    "Opening: GOOD NIGHT",
+    "Opening: GOOD N",
+    "Opening: G",
+    "Open",
+    "Open, from above",
+  ]
+}
+
+test "a message of one letter has its stages too" {
+  expect stages(design_for("x")).contains("Opening: X")
+}
+
+test "in the animation, the sky slides by the box's depth, and the probe by two thirds of it" {
+  design = design_for("bye")
+  expect design.plan.shape.depth == 590
+  picture = animation(design)
+  expect picture.contains("scale(590 1)") and picture.contains("scale(394 1)")
+}
