@@ -66,14 +66,22 @@ fn face(edit rng: Rng, design: Design, area: Rect) -> Html {
   ])
 }
 
+const patterned: List<Trim> = [:beads, :teeth, :morse, :scallops, :ripples, :seeds]
+
+// Broad rings of starlight alternate with pairs of patterned ones.
 fn quiet_rings(edit rng: Rng, centre: Point, from: F64, to: F64) -> Html {
-  count = ((to - from) / 52.0).round().to_int() else panic("a face has a finite size")
-  first = rng.below(Trim.all.size)
-  var rings = List<Html>()
-  for i in 0..count {
-    breadth = (to - from) / F64(count)
-    kind = Trim.all[(first + i) % Trim.all.size]
-    rings.push(cloth.trim(edit rng, kind, centre, from + (F64(i) + 0.5) * breadth, breadth))
+  count = ((to - from) / 62.0).round().to_int() else panic("a face has a finite size")
+  first = rng.below(patterned.size)
+  kinds = List.filled_by(count, i => {
+    if i % 3 == 1 { Trim.starlight } else { patterned[(first + i - (i + 1) / 3) % patterned.size] }
+  })
+
+  shares = kinds.map(kind => if kind is :starlight { 2.0 } else { 1.0 })
+  var rings = List<Html>(), inner = from
+  for i, kind in kinds {
+    breadth = (to - from) * shares[i] / shares.sum()
+    rings.push(cloth.trim(edit rng, kind, centre, inner + breadth / 2.0, breadth))
+    inner += breadth
   }
 
   Html.join(rings)

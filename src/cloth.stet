@@ -8,7 +8,7 @@ import ./svg
 
 pub const night = "#0f1538"
 pub const indigo = "#1c2a6b"
-pub const blue = "#4259ad"
+pub const blue = "#3a4f9f"
 pub const ochre = "#dda63a"
 pub const orange = "#e4671d"
 pub const cream = "#fdf1d3"
@@ -50,7 +50,7 @@ pub fn crackle(edit rng: Rng, area: Rect) -> Html {
 }
 
 // Each of these is drawn round a circle, in a stripe that's `breadth` wide.
-pub type Trim = beads | teeth | morse | scallops | ripples | seeds
+pub type Trim = beads | teeth | morse | scallops | ripples | seeds | starlight
 
 pub fn trim(edit rng: Rng, kind: Trim, centre: Point, radius: F64, breadth: F64) -> Html {
   count = (tau * radius / breadth).round().to_int() else panic("a ring has a finite size")
@@ -63,6 +63,14 @@ pub fn trim(edit rng: Rng, kind: Trim, centre: Point, radius: F64, breadth: F64)
     end = svg.pair(polar(centre, inner, angle + turn))
     match kind {
       :beads | :ripples => marks.push(polar(centre, radius, angle))
+      :starlight => {
+        place = polar(centre, radius + between(edit rng, -0.28, 0.28) * breadth, angle)
+        if rng.chance(0.45) {
+          path += spikes(place, 4, 0.2 * breadth, 0.055 * breadth)
+        } else {
+          marks.push(place)
+        }
+      }
       :teeth => path += "M{start}L{svg.pair(polar(centre, outer, angle + turn / 2.0))}L{end}Z"
       :morse => {
         sweep = if rng.chance(0.5) { 0.62 * turn } else { 0.02 * turn }
@@ -82,6 +90,11 @@ pub fn trim(edit rng: Rng, kind: Trim, centre: Point, radius: F64, breadth: F64)
 
   match kind {
     :beads => "{dots(marks, blue, 0.6 * breadth)}{dots(marks, cream, 0.16 * breadth)}"
+    :starlight => Html.join([
+      svg.ring(centre, radius, night, breadth),
+      svg.shape(path, ochre),
+      dots(marks, cream, 0.06 * breadth),
+    ])
     :teeth | :seeds => svg.shape(path, blue)
     :morse => svg.stroke(path, ochre, 0.17 * breadth)
     :scallops => "{svg.stroke(path, blue, 0.13 * breadth)}{dots(marks, ochre, 0.17 * breadth)}"

@@ -39,10 +39,10 @@ pub fn arrange(words: Message, paper: Paper) -> Design {
 }
 
 // Large letters, a clear pause between their exits and a ring for each word all compete for width.
-fn merit(design: Design) -> Int {
+fn merit(design: Design) -> F64 {
   long_pause = 40
   pause = min(step(design.plan.shape, design.unit, design.plan.slots.size), long_pause)
-  design.unit.pow(3) * pause.pow(2) * design.rings.size.pow(4)
+  F64(design.unit).pow(0.9) * F64(pause) * F64(design.rings.size).pow(1.7)
 }
 
 fn letter_count(words: [Word]) -> Int { words.sum(word => word.size) }

@@ -14,7 +14,7 @@ test "it writes three sheets and two pictures, and the same ones each time" with
     expect run_command("good night earth") == CommandResult {
       stdout: """
         GOOD NIGHT EARTH
-        The box is 234 x 186 x 33 mm.
+        The box is 232 x 186 x 35 mm.
         Print the three sheets in box on A4 card at 100%.
         To see it first, open preview.svg or opening.svg.
 

@@ -34,7 +34,7 @@ pub fn stages(design: Design) -> Text {
   var frames: List<(View, Text)> = [(View { offset: shape.depth }, "Flat: {design.text()}")]
   for thirds in [2, 1, 0] {
     // The letter after this one has just gone.
-    last = slots[(slots.size - 1) * thirds / 3]
+    last = slots[slots.size * thirds / 3]
     offset = plan.last_glimpse(last) + min(last.ink.width() / 2, pause(design))
     frames.push((View { offset }, "Opening: {still_heard(design, offset)}"))
   }
@@ -144,7 +144,7 @@ fn View.project(self, shape: Shape, across: Int, deep: Int) -> (F64, F64) {
 }
 
 fn box(shape: Shape, view: View) -> Html {
-  headroom = F64(shape.depth) * view.pitch.sin()
+  headroom = F64(shape.depth - border) * view.pitch.sin()
   var placed = List<Html>()
   for panel in far_to_near {
     stance = shape.stance(panel)

@@ -7,7 +7,7 @@ test "the stages show the message being lost from its end" {
   captions = picture.split_text("</text>").map(part => part.cut_last('>').1 else "")
   expect captions[..6] == [
     "Flat: GOOD NIGHT EARTH",
-    "Opening: GOOD NIGHT",
+    "Opening: GOOD NIGHT E",
     "Opening: GOOD N",
     "Opening: G",
     "Open",
