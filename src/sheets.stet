@@ -4,7 +4,7 @@ import ./art
 import ./fold { Fold, Panel, Shape }
 import ./layout { Design }
 import ./outline
-import ./paper
+import ./paper { Paper }
 import ./plan
 import ./rect { Rect }
 import ./svg
@@ -36,6 +36,7 @@ pub fn probe(design: Design) -> Text {
     piece(design, :probe, probe_left, 180),
     svg.text(probe_left + fold.probe_size + 40, 330, 36, pencil, "E: the probe"),
     svg.moved(left, 620, instructions()),
+    svg.moved(left + 140, 1800, from_above(shape)),
   ])
 }
 
@@ -48,7 +49,7 @@ const steps: List<Text> = [
   "6. Glue the jacket to the blank back of the sky's narrow wall, clear of the crease.",
   "7. Fold tabs A and B right under the face, and glue their printed sides.",
   "8. Lay the face on the sky, edge to edge, with A on A and B on B. Your message shows.",
-  "9. When it's dry, ease the two long edges toward each other until the box stands square.",
+  "9. When it's dry, ease the left and right edges together until the box stands square.",
   "The first time, reach in and lift the strut, so that it pops forward like a step.",
 ]
 
@@ -56,6 +57,44 @@ fn instructions() -> Html {
   var lines: List<Html> = [svg.text(0, 0, 56, pencil, "Last Message in Paper")]
   for i, step in steps { lines.push(svg.text(0, 90 + 62 * i, 38, pencil, step)) }
   Html.join(lines)
+}
+
+// The box half open, at half size, with the left end of its face at the origin.
+fn from_above(shape: Shape) -> Html {
+  var parts = List<Html>()
+  for panel in Panel.all {
+    stance = shape.stance(panel)
+    width = shape.width_of(panel)
+    ends = [0, width].map(along => {
+      across = stance.start.across + stance.heading.across * along
+      deep = stance.start.deep + stance.heading.deep * along
+      (across / 2 + deep * 3 / 10, -deep * 4 / 10)
+    })
+
+    is_glued = not panel.letter.is_empty() and panel is not :jacket
+    parts.push(svg.stroke("M{svg.points(ends)}", pencil, if is_glued { 11.0 } else { 3.0 }))
+    if not is_glued { continue }
+    (dx, dy) = match panel {
+      :left_tab | :wall_foot => (-40, 0)
+      :probe => (0, 46)
+      else => (0, -18)
+    }
+
+    (x, y) = ((ends[0].0 + ends[1].0) / 2, (ends[0].1 + ends[1].1) / 2)
+    parts.push(svg.text(x + dx, y + dy, 36, pencil, panel.letter, :middle))
+  }
+
+  parts.push(
+    svg.text(
+      shape.width / 4,
+      56,
+      36,
+      pencil,
+      "the face, with the box half open and seen from above",
+      :middle,
+    )
+  )
+  Html.join(parts)
 }
 
 fn sheet(design: Design, name: Str, content: [Html]) -> Text {
@@ -68,10 +107,16 @@ fn sheet(design: Design, name: Str, content: [Html]) -> Text {
     svg.text(right - 520, baseline, 30, pencil, "50 mm", :end),
   ]
 
-  // Without this, a browser adds margins of its own and shrinks the sheet to fit them.
-  page: Html = "<style>@page \{ margin: 0; size: landscape }</style>"
-  parts = [page, Html.join(content), Html.join(footer)]
+  parts = [page_style(design.paper), Html.join(content), Html.join(footer)]
   svg.document("{design.text()} (sheet {name})", design.paper.width, design.paper.height, parts)
+}
+
+// Without this, a browser adds margins of its own and shrinks the sheet to fit them.
+table page_style(size: Paper) -> Html {
+  :a4      => "<style>@page \{ margin: 0; size: 297mm 210mm }</style>"
+  :letter  => "<style>@page \{ margin: 0; size: 11in 8.5in }</style>"
+  :a3      => "<style>@page \{ margin: 0; size: 420mm 297mm }</style>"
+  :tabloid => "<style>@page \{ margin: 0; size: 17in 11in }</style>"
 }
 
 // The panels of one piece of card, from left to right.
