@@ -1,0 +1,201 @@
+#!/usr/bin/env python3
+"""Builds the box from the SVG files alone, as someone with a knife would, and looks through it.
+
+This knows nothing of the program's model. It measures the cuts, creases, marks and ink that are
+drawn, in tenths of a millimetre. A point seen from above is a complex number: right, and away.
+"""
+import cmath
+import itertools
+import math
+import os
+import re
+import subprocess
+import xml.etree.ElementTree as ElementTree
+
+PAPERS = {"a4": (297, 210), "letter": (279.4, 215.9), "a3": (420, 297), "tabloid": (431.8, 279.4)}
+CASES = [
+    ("X", "letter"),
+    ("BYE", "tabloid"),
+    ("GOOD NIGHT EARTH", "a4"),
+    ("¡ADIÓS, ÇA & ♥!", "a4"),
+    ("UNFORGETTABLE", "a4"),
+    ("THANK YOU FOR LISTENING", "letter"),
+    ("REMEMBER ME TO THE PALE BLUE DOT", "a4"),
+    ("MY BATTERY IS LOW AND IT'S GETTING DARK", "a3"),
+    ("SO LONG AND THANKS FOR ALL THE FISH, SEE YOU OUT THERE", "a3"),
+]
+
+
+def numbers(text):
+    return [float(number) for number in re.findall(r"-?\d*\.?\d+", text)]
+
+
+def pairs(text):
+    found = numbers(text)
+    return list(zip(found[::2], found[1::2]))
+
+
+def bounds(points, grow=0):
+    xs, ys = zip(*points)
+    return (min(xs) - grow, min(ys) - grow, max(xs) + grow, max(ys) + grow)
+
+
+def moved(box, dx, dy=0):
+    return (box[0] + dx, box[1] + dy, box[2] + dx, box[3] + dy)
+
+
+def gap(a, b):
+    return max(a[0] - b[2], b[0] - a[2], a[1] - b[3], b[1] - a[3])
+
+
+def margin(outer, inner):
+    return min(inner[0] - outer[0], inner[1] - outer[1], outer[2] - inner[2], outer[3] - inner[3])
+
+
+def of_class(element, name, dx=0, dy=0):
+    """Finds the elements of a class, each with how far it has been moved."""
+    for child in element:
+        shift = numbers(child.get("transform", "0 0"))
+        x, y = dx + shift[0], dy + shift[1]
+        if child.get("class") == name:
+            yield child, x, y
+        yield from of_class(child, name, x, y)
+
+
+def ink(group):
+    corners = []
+    for path in group.findall("{*}path"):
+        box = bounds(pairs(path.get("d").replace("h.1", " ")), float(path.get("stroke-width", 0)) / 2)
+        corners += [box[:2], box[2:]]
+    return bounds(corners)
+
+
+def window_bounds(path):
+    found = numbers(path)
+    if "A" in path:
+        return (found[0], found[1], found[2] + found[3], found[9])
+    return tuple(found[:4])
+
+
+class Piece:
+    def __init__(self, group):
+        self.group = group
+        self.box = bounds(pairs(next(of_class(group, "cut"))[0].get("points")))
+        self.creases = sorted(
+            (float(line.get("x1")), sign)
+            for kind, sign in [("mountain", 1), ("valley", -1)]
+            for line, _, _ in of_class(group, kind)
+        )
+        self.edges = [0] + [x for x, _ in self.creases] + [self.box[2]]
+        self.marks = {
+            patch.find("{*}text").text: moved(bounds(pairs(patch[0].get("points"))), x, y)
+            for patch, x, y in of_class(group, "glue")
+        }
+
+    def fold(self, bends, x, place, heading):
+        """Bends each crease, and sets the piece down with its point x at a place and heading."""
+        self.points, self.headings = [0j], [1 + 0j]
+        for (_, sign), bend in zip(self.creases, bends, strict=True):
+            self.headings.append(self.headings[-1] * cmath.rect(1, sign * bend))
+        for (left, right), step in zip(itertools.pairwise(self.edges), self.headings):
+            self.points.append(self.points[-1] + (right - left) * step)
+        start, way = self.at(x)
+        self.points = [place + (point - start) * heading / way for point in self.points]
+        self.headings = [step * heading / way for step in self.headings]
+
+    def at(self, x):
+        panel = sum(x > crease for crease, _ in self.creases)
+        return self.points[panel] + (x - self.edges[panel]) * self.headings[panel], self.headings[panel]
+
+    def mark(self, letter):
+        return (self.marks[letter][0] + self.marks[letter][2]) / 2
+
+
+def read_sheet(path, paper):
+    root = ElementTree.parse(path).getroot()
+    width, height = PAPERS[paper]
+    assert (root.get("width"), root.get("height")) == (f"{width}mm", f"{height}mm")
+    page = tuple(numbers(root.get("viewBox")))
+    assert page == (0, 0, round(width * 10), round(height * 10))
+    found = [(Piece(group), x, y) for group, x, y in of_class(root, "piece")]
+    boxes = [moved(piece.box, x, y) for piece, x, y in found]
+    assert all(margin(page, box) >= 70 for box in boxes), "a piece is in the printer's margin"
+    assert all(gap(a, b) >= 30 for a, b in itertools.combinations(boxes, 2)), "two pieces touch"
+    return [piece for piece, _, _ in found]
+
+
+def cross(a, b, c, d):
+    def side(p, q, r):
+        return ((q - p).conjugate() * (r - p)).imag / abs(q - p)
+
+    return side(a, b, c) * side(a, b, d) < -1e-3 and side(c, d, a) * side(c, d, b) < -1e-3
+
+
+def assemble(front, rear, strut, angle):
+    """Glues A and C, and checks that B and D meet. Returns how far right of the face the sky is."""
+    front.fold([math.pi - angle, angle, math.pi - angle], front.edges[1] + 1, 1, 1)
+    place, heading = front.at(front.mark("A"))
+    rear.fold([angle], rear.mark("A"), place, -heading)
+    strut.fold([angle] * 3, strut.edges[1] / 2, *rear.at(rear.mark("C")))
+
+    (tab, tab_way), (mark, mark_way) = front.at(front.mark("B")), rear.at(rear.mark("B"))
+    assert abs(tab - mark) < 1e-6 and abs(tab_way + mark_way) < 1e-6, "tab B misses"
+    foot, foot_way = strut.at((strut.edges[3] + strut.edges[4]) / 2)
+    mark, mark_way = rear.at(rear.mark("D"))
+    assert abs(foot - mark) < 1e-6 and abs(foot_way - mark_way) < 1e-6, "tab D misses"
+
+    panels = [ends for piece in (front, rear, strut) for ends in itertools.pairwise(piece.points)]
+    assert not any(cross(*a, *b) for a, b in itertools.combinations(panels, 2)), "panels cross"
+    assert all(-1e-6 <= point.imag <= rear.points[1].imag + 1e-6 for point in strut.points)
+    return rear.points[1].real
+
+
+def check(text, paper):
+    subprocess.run([os.environ["PROGRAM"], text, "--paper", paper], check=True, capture_output=True)
+    (front,) = read_sheet("box/1-face.svg", paper)
+    (rear,) = read_sheet("box/2-sky.svg", paper)
+    jacket, strut, probe = read_sheet("box/3-probe.svg", paper)
+    for picture in ["preview", "opening"]:
+        ElementTree.parse(f"box/{picture}.svg")
+
+    assert front.box[3] == rear.box[3]
+    assert jacket.box[2] < rear.edges[1] and jacket.box[3] < rear.box[3]
+    assert strut.edges[1] <= strut.mark("E") - probe.box[2] / 2
+    assert strut.mark("E") + probe.box[2] / 2 <= strut.edges[2]
+
+    porthole, *windows = holes = [window_bounds(w.get("d")) for w, _, _ in of_class(front.group, "window")]
+    face = (0, 0, front.edges[2] - front.edges[1], front.box[3])
+    for hole in holes:
+        assert min(hole[2] - hole[0], hole[3] - hole[1], margin(face, hole)) >= 100, "too small to cut"
+    assert all(gap(a, b) >= 30 for a, b in itertools.combinations(holes, 2)), "a bridge is too thin"
+
+    letters = [(group[0].text, ink(group)) for group, _, _ in of_class(rear.group, "letter")]
+    stars = [ink(group) for group, _, _ in of_class(rear.group, "star")]
+    spelled = heard = text.replace(" ", "")
+    assert len(windows) == len(spelled)
+    assert all(gap(star, box) > 0 for star in stars for _, box in letters), "a star is on a letter"
+
+    for quarter_degrees in range(361):
+        offset = assemble(front, rear, strut, math.radians(quarter_degrees / 4))
+        seen = [
+            [(name, box) for name, box in letters if gap(hole, moved(box, offset)) < 0]
+            for hole in holes
+        ]
+        assert not seen[0], "a letter shows in the porthole"
+        now = "".join(name for shown in seen for name, _ in shown)
+        assert now in (heard, heard[:-1]), f"{heard} became {now}"
+        assert all(len(shown) == 1 for shown in seen[1 : 1 + len(now)]), "a letter strayed"
+        heard = now
+        if quarter_degrees == 0:
+            assert now == spelled
+            for window, [(_, box)] in zip(windows, seen[1:]):
+                assert margin(window, moved(box, offset)) > 14.9, "a letter is cut off"
+            assert all(gap(hole, moved(star, offset)) > 0 for hole in holes for star in stars)
+
+    assert heard == ""
+    assert all(any(margin(window, star) > 0 for star in stars) for window in windows), "no star"
+
+
+for case in CASES:
+    print(*case)
+    check(*case)
