@@ -14,3 +14,13 @@
 5. Nothing passes through anything else as the box opens and shuts.
 6. I can cut every window by hand, and the card between the windows holds.
 7. What I print is that box: at true size, whole, and inside my printer's margins.
+
+## Other rules
+- The message is set in capitals. It reads down each ring, from the innermost outward, and a word is
+  never split between rings. So no word can be longer than a ring, which is 13 letters on A4.
+- A punctuation mark counts as a letter, and has a window. Curly apostrophes, long dashes and an
+  ellipsis become their plain forms. Any other character that the font lacks is refused by name.
+- The box's depth and the letters' size, from 7 mm to 25 mm, are chosen to suit the message.
+- The same message on the same paper always gives the same files.
+- A run replaces its five files in the folder, one at a time, and leaves any others alone. A refused
+  message writes nothing.
