@@ -27,7 +27,8 @@ Print the three sheets on one side of ordinary card, at 100%. You'll need a knif
 3 if it can't write a file.
 
 ## What's proved, and what isn't
-**Proved** for every size of box and every angle, of card with no thickness (src/fold.stet):
+**Proved** for every size of box, of card with no thickness (src/fold.stet). The proofs measure along
+the face and the walls, so they don't depend on the angle. Folding by real angles is tested to agree.
 - Every tab lies on its partner, glued side to glued side, and every crease bends as it's marked.
 - No panel passes through another, or sticks out of the box.
 
