@@ -22,16 +22,26 @@ pub data Ring { radius: Int, words: List<Word> }
 pub data Design { paper: Paper, plan: Plan, rings: List<Ring>, unit: Int }
 pub type TooLong {}
 
-pub fn Design.text(self) -> Text { @rings.map(ring => message.spell(ring.words)).join(" ") }
+pub fn Design.text(self) -> Text { message.spell(@plan.words) }
+
+pub spec fn is_for(design: Design, words: Message, paper: Paper) -> Bool {
+  identical(design.plan.words, words) and design.paper == paper
+}
 
 pub fn arrange(words: Message, paper: Paper) -> Design {
+  claim if succeeds { is_for(result, words, paper) }
+
   // Each letter needs its own moment to leave. This spares a very long message the search.
   if letter_count(words) * plan.min_step > paper.max_depth() { fail TooLong {} }
 
   var designs = List<Design>()
   for lines in ways_to_wrap(words) {
+    invariant every design in designs { is_for(design, words, paper) }
+
     for unit in smallest_unit..=largest_unit {
-      if deepest_design(lines, unit, paper) is some(design) { designs.push(design) }
+      invariant every design in designs { is_for(design, words, paper) }
+
+      if deepest_design(words, lines, unit, paper) is some(design) { designs.push(design) }
     }
   }
 
@@ -68,12 +78,14 @@ fn ways_to_wrap(words: Message) -> List<List<List<Word>>> {
   ways
 }
 
-fn deepest_design(lines: [List<Word>], unit: Int, paper: Paper) -> Design? {
+fn deepest_design(words: Message, lines: [List<Word>], unit: Int, paper: Paper) -> Design? {
+  claim if result is some(design) { is_for(design, words, paper) }
+
   for millimetres in reverse fold.min_depth / 10..paper.max_depth() / 10 + 1 {
     shape = paper.shape(millimetres * 10)
     rings = space_rings(lines, unit, shape) else continue
     slots = place_stars(shape, place_letters(rings, unit, shape), unit) else continue
-    if Plan.approve(shape, slots) is some(approved) {
+    if Plan.approve(words, shape, slots) is some(approved) {
       return Design { paper, plan: approved, rings, unit }
     }
   }

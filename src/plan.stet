@@ -6,9 +6,11 @@
 // window decides how long it lingers. All lengths are in tenths of a millimetre.
 import ./fold { Shape }
 import ./font { Glyph }
+import ./message { Message, Word }
 import ./rect { Rect }
 
 pub const min_window = 100  // A window's shortest side.
+pub const min_letter = 70  // A letter's height.
 pub const min_bridge = 30  // The card between two windows.
 pub const frame = 100  // The card between a window and the face's edge, which hides the tabs.
 pub const min_margin = 15  // Around a letter or a star in its window.
@@ -22,11 +24,18 @@ pub data Slot { glyph: Glyph, window: Rect, ink: Rect, star: Rect }
 
 // The slots are in reading order, and the last one's letter leaves first. Only `Plan.approve` can
 // make one of these.
-pub type Plan { pub readonly shape: Shape, pub readonly slots: List<Slot> }
+pub type Plan {
+  pub readonly words: Message,
+  pub readonly shape: Shape,
+  pub readonly slots: List<Slot>,
+}
   claim is_sound(@shape, @slots)
+  claim spells(@slots, @words)
 
-pub fn Plan.approve(shape: Shape, take slots: List<Slot>) -> Plan? {
-  if is_sound(shape, slots) { Plan { shape, slots } } else { none }
+pub fn Plan.approve(words: Message, shape: Shape, take slots: List<Slot>) -> Plan? {
+  claim if result is some(plan) { identical(plan.words, words) and plan.shape == shape }
+
+  if is_sound(shape, slots) and spells(slots, words) { Plan { words, shape, slots } } else { none }
 }
 
 // The middle of the probe, as it's seen in the flat box. The radio rings spread from here.
@@ -52,6 +61,10 @@ pub fn is_covered_when_flat(shape: Shape, slots: [Slot], star: Rect) -> Bool {
   not seen.overlaps(porthole(shape)) and slots.all(slot => not seen.overlaps(slot.window))
 }
 
+fn spells(slots: [Slot], words: [Word]) -> Bool {
+  slots.map(slot => slot.glyph) == words.flat_map(word => word)
+}
+
 fn is_sound(shape: Shape, slots: [Slot]) -> Bool {
   slots.all(slot => is_sound_alone(shape, slot) and is_covered_when_flat(shape, slots, slot.star))
     and every i in 0..slots.size {
@@ -67,7 +80,8 @@ fn is_sound_alone(shape: Shape, slot: Slot) -> Bool {
     and face.contains(slot.window.grown(frame))
     and not slot.window.grown(min_bridge).overlaps(porthole(shape))
     and slot.ink.width() > 0
-    and slot.ink.height() > 0
+    and slot.ink.height() >= min_letter
+    and slot.ink.width() * font.ink_height == slot.ink.height() * slot.glyph.width
     and slot.star.width() > 0
     and slot.star.height() > 0
     and clear_sky.contains(slot.ink)
@@ -109,6 +123,23 @@ spec fn shows_all(window: Rect, print: Rect, offset: Int) -> Bool {
 
 spec fn gap(a: Rect, b: Rect) -> Int {
   max(max(a.left - b.right, b.left - a.right), max(a.top - b.bottom, b.top - a.bottom))
+}
+
+// No letter is missing, added or out of turn.
+pub proof fn the_slots_are_the_message(plan: Plan, i: Size) {
+  spec letters = plan.words.flat_map(word => word)
+  claim plan.slots.size == letters.size > 0
+  claim if i < letters.size { plan.slots[i].glyph == letters[i] }
+}
+
+// A letter is at least 7 mm tall. Drawn to that height, it's just as wide as the rectangle that the
+// proofs below follow.
+pub proof fn letters_fill_their_rectangles(plan: Plan, slot: Slot) {
+  require plan.slots.has(slot)
+
+  spec height = slot.ink.bottom - slot.ink.top
+  claim height >= 70
+  claim (slot.ink.right - slot.ink.left) * 14 == slot.glyph.width * height
 }
 
 pub proof fn flat_shows_every_letter(plan: Plan, slot: Slot, other: Slot) {

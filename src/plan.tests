@@ -11,7 +11,7 @@ fn slot(right: Int, top: Int, length: Int) -> Slot {
 }
 
 fn is_approved(first: Slot, second: Slot) -> Bool {
-  Plan.approve(shape, [first, second]) is not none
+  Plan.approve(message.parse("OO"), shape, [first, second]) is not none
 }
 
 test "a plan at the very limits is approved, and one just past any of them isn't" {
@@ -41,4 +41,22 @@ test "a star may not show in the flat box" {
   second = slot(1995, 100, 375)
   expect is_approved(first, second)
   expect not is_approved(Slot { ..first, star: first.star.moved(100) }, second)
+}
+
+test "a plan has to hold the whole message, in order, and nothing else" {
+  first = Slot { ..slot(1500, 100, 385), glyph: message.parse("N")[0][0] }
+  both = [first, slot(1500, 230, 375)]
+  expect Plan.approve(message.parse(each("NO", "N O")), shape, both) is not none
+  expect Plan.approve(message.parse(each("N", "ON", "GO", "NÓ", "NOW", "NO O")), shape, both)
+    is none
+  expect Plan.approve(message.parse("NO"), shape, [first]) is none
+  expect Plan.approve(message.parse("NO"), shape, []) is none
+}
+
+test "a letter's rectangle has to be its own shape, and large enough to read" {
+  first = slot(1500, 100, 385)
+  second = slot(1500, 230, 375)
+  narrow = Rect { ..second.ink, left: second.ink.left + 1 }
+  short = Rect { ..second.ink, left: second.ink.right - 45, bottom: second.ink.top + 63 }
+  expect not is_approved(first, Slot { ..second, ink: each(narrow, short) })
 }

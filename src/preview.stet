@@ -64,7 +64,7 @@ fn pause(design: Design) -> Int {
 // The part of the message that's still in its windows.
 fn still_heard(design: Design, offset: Int) -> Text {
   var heard = "", at = 0
-  for word in design.rings.flat_map(ring => ring.words) {
+  for word in design.plan.words {
     for glyph in word {
       if offset > plan.last_glimpse(design.plan.slots[at]) { heard += glyph.text }
       at += 1
