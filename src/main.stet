@@ -19,10 +19,17 @@ Options is cli.Cli {
   words as "WORD", out as "-o --out FOLDER", paper as "--paper"
 }
 
+// The only files that are touched are those of a design for the message that was read.
+claim never uses files except [save]
+
+claim before save(design, _) {
+  any message.parse(_) returned words { identical(design.plan.words, words) }
+}
+
 const bad_message: u8 = 1
 const write_failed: u8 = 3
 
-fn files(design: Design) -> List<(Text, Text)> {
+fn drawings(design: Design) -> List<(Text, Text)> {
   [
     ("1-face.svg", sheets.face(design)),
     ("2-sky.svg", sheets.sky(design)),
@@ -34,7 +41,7 @@ fn files(design: Design) -> List<(Text, Text)> {
 
 fn save(design: Design, folder: Path) {
   io.make_folders(folder)
-  for (name, contents) in files(design) { io.save("{folder}/{name}", contents) }
+  for (name, contents) in drawings(design) { io.save("{folder}/{name}", contents) }
 }
 
 fn why_unreadable(reason: message.Unreadable) -> Text {

@@ -1,5 +1,5 @@
 // These tests run the real main on a simulated machine.
-import server/scenarios { CommandResult, read_file, run_command }
+import server/scenarios { CommandResult, read_file, run_command, write_file }
 
 fn with_tool(scene: fn()) {
   scenarios.run(main, autostart: false, files: [("taken", "a file")], scene)
@@ -29,6 +29,22 @@ test "it writes three sheets and two pictures, and the same ones each time" with
 
     expect read_file("box/preview.svg") is some(stages) and stages.contains("Open, from above")
     expect read_file("box/opening.svg") is some(film) and film.contains("<animateTransform")
+  })
+}
+
+test "a run replaces its own five files, and a refused one changes none" with scenarios {
+  with_tool(() => {
+    names = ["1-face.svg", "2-sky.svg", "3-probe.svg", "preview.svg", "opening.svg"]
+    expect run_command("bye --out fresh").exit_code == 0
+    expect run_command("good night earth --paper a3").exit_code == 0
+    write_file("box/mine.svg", "my own drawing")
+
+    expect run_command("bye").exit_code == 0
+    expect run_command(each("'bye <3'", "incomprehensibly")).exit_code == 1
+    expect read_file("box/mine.svg") == "my own drawing"
+    for name in names {
+      expect read_file("box/{name}") is some(drawing) and read_file("fresh/{name}") == drawing
+    }
   })
 }
 
