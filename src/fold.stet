@@ -3,7 +3,8 @@
 // Seen from above, the box is a parallelogram, and every panel stays parallel either to the face or
 // to the walls. So a place is given by how far it is across the face, and how deep along a wall.
 // Opening the box changes the angle between those two directions and nothing else, so what's proved
-// here holds at every angle.
+// here holds at every angle. In the flat box the two run the same way, and the panels lie on each
+// other, so the order of those layers has proofs of its own at the end.
 //
 //       left wall +--+------ sky -----------+
 //                 |  | riser                |
@@ -172,6 +173,11 @@ pub proof fn creases_hold(shape: Shape, panel: Panel) {
 pub proof fn tabs_meet(shape: Shape, panel: Panel) {
   claim (shape.joint(panel) is none) == panel.letter.is_empty()
   claim if shape.joint(panel) is some(joint) {
+    // The probe's wings stand out above and below the deck.
+    panel is :probe or shape.height_of(panel) <= shape.height_of(joint.partner)
+  }
+
+  claim if shape.joint(panel) is some(joint) {
     width = shape.width_of(panel)
     ends = (spot(shape, panel, 0), spot(shape, panel, width))
     near = spot(shape, joint.partner, joint.at)
@@ -216,6 +222,7 @@ pub proof fn nothing_sticks_out(shape: Shape, panel: Panel, distance: Int) {
   require 0 <= distance <= shape.width_of(panel)
   claim 0 <= spot(shape, panel, distance).across <= shape.width
   claim 0 <= spot(shape, panel, distance).deep <= shape.depth
+  claim 0 < shape.height_of(panel) <= shape.height
 }
 
 // Seen straight on, only the face is ever in front of the sky between the strut and the right tab.
@@ -226,4 +233,94 @@ pub proof fn the_sky_is_clear(shape: Shape, panel: Panel, distance: Int) {
     or spot(shape, panel, distance).across == shape.width
     or (spot(shape, panel, distance).across >= shape.width - tab_width
       and spot(shape, panel, distance).deep == shape.depth)
+}
+
+// The flat box is a stack of card, and this is its order from the front. The proofs below show that
+// card can lie in this order, and that the box arrives at it just by being pressed shut.
+pub spec fn layer(panel: Panel) -> Int {
+  match panel {
+    :face | :right_wall => 0
+    :left_tab | :right_tab => 1
+    :probe => 2
+    :wall_foot | :deck | :riser | :sky_foot => 3
+    :left_wall | :sky => 4
+    :jacket => 5
+  }
+}
+
+// How far a point is from the left edge of the flat box.
+spec fn flat_x(shape: Shape, panel: Panel, distance: Int) -> Int {
+  spot(shape, panel, distance).across + spot(shape, panel, distance).deep
+}
+
+spec fn flat_left(shape: Shape, panel: Panel) -> Int {
+  min(flat_x(shape, panel, 0), flat_x(shape, panel, shape.width_of(panel)))
+}
+
+spec fn flat_right(shape: Shape, panel: Panel) -> Int {
+  max(flat_x(shape, panel, 0), flat_x(shape, panel, shape.width_of(panel)))
+}
+
+spec fn overlap_when_flat(shape: Shape, one: Panel, other: Panel) -> Bool {
+  flat_left(shape, one) < flat_right(shape, other)
+    and flat_left(shape, other) < flat_right(shape, one)
+}
+
+// A panel that runs to the right in the flat box has its printed side to the front.
+spec fn looks_forward_when_flat(shape: Shape, panel: Panel, side: Side) -> Bool {
+  (flat_x(shape, panel, 0) < flat_x(shape, panel, 1)) == (side is :printed)
+}
+
+spec fn lies_on_side(shape: Shape, panel: Panel, side: Side, other: Panel) -> Bool {
+  if looks_forward_when_flat(shape, panel, side) {
+    layer(other) < layer(panel)
+  } else {
+    layer(other) > layer(panel)
+  }
+}
+
+spec fn lies_between(panel: Panel, one: Panel, other: Panel) -> Bool {
+  min(layer(one), layer(other)) < layer(panel) < max(layer(one), layer(other))
+}
+
+pub proof fn flat_panels_never_share_a_place(shape: Shape, one: Panel, other: Panel) {
+  require one != other, overlap_when_flat(shape, one, other)
+  claim layer(one) != layer(other)
+}
+
+// At a crease the card either runs straight on in its layer, or doubles back the way that it's
+// marked. No layer lies inside such a fold, so none can pass through it.
+pub proof fn flat_creases_hold(shape: Shape, panel: Panel, other: Panel) {
+  claim if crease_after(panel) is some((fold, next)) {
+    if looks_forward_when_flat(shape, panel, :printed)
+        == looks_forward_when_flat(shape, next, :printed) {
+      layer(panel) == layer(next)
+    } else {
+      lies_on_side(shape, panel, if fold is :valley { :printed } else { :blank }, next)
+    }
+  }
+
+  claim if crease_after(panel) is some((_, next)) { not lies_between(other, panel, next) }
+}
+
+// A tab and its partner have their glued sides toward each other, with no card in between.
+pub proof fn flat_tabs_meet(shape: Shape, tab: Panel, other: Panel) {
+  claim if shape.joint(tab) is some(joint) {
+    lies_on_side(shape, tab, joint.side, joint.partner)
+      and lies_on_side(shape, joint.partner, joint.partner_side, tab)
+      and not (lies_between(other, tab, joint.partner) and overlap_when_flat(shape, other, tab))
+  }
+}
+
+// No two panels have to change places as the box shuts. A point that's deeper than another slides
+// further right, by up to the difference in their depths. If that ever takes it behind the other,
+// its layer is behind the other's too.
+pub proof fn shutting_keeps_the_order(shape: Shape, near: Panel, far: Panel, i: Int, j: Int) {
+  require 0 < i < 2 * shape.width_of(near), 0 < j < 2 * shape.width_of(far)
+
+  spec a = half_spot(shape, near, i)
+  spec b = half_spot(shape, far, j)
+  claim if b.across < a.across and a.across + a.deep <= b.across + b.deep {
+    layer(near) < layer(far)
+  }
 }

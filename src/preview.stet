@@ -25,6 +25,14 @@ const far_to_near: List<Panel> = [
   :face,
 ]
 
+// The pictures stack the panels as the card does. All that they leave out is the two tabs and the
+// jacket, which are hidden from the front.
+pub proof fn panels_are_painted_in_order(i: Size, j: Size, panel: Panel) {
+  require i < j < far_to_near.size
+  claim fold.layer(far_to_near[i]) >= fold.layer(far_to_near[j])
+  claim far_to_near.has(panel) or panel is :left_tab | :right_tab | :jacket
+}
+
 // The sky's offset, and how far to the right and above the eye is, in radians.
 data View { offset: Int, yaw: F64 = 0.0, pitch: F64 = 0.0 }
 
