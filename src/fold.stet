@@ -133,10 +133,10 @@ pub fn Shape.stance(self, panel: Panel) -> Stance {
 
 // The rest of this file says what it takes to be a real box, and proves that this is one.
 
-spec data Spot { across: Int, deep: Int }
+pub spec data Spot { across: Int, deep: Int }
 
 // The point that's `distance` from a panel's printed left edge.
-spec fn spot(shape: Shape, panel: Panel, distance: Int) -> Spot {
+pub spec fn spot(shape: Shape, panel: Panel, distance: Int) -> Spot {
   stance = shape.stance(panel)
   Spot {
     across: stance.start.across + stance.heading.across * distance,

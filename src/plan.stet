@@ -4,7 +4,7 @@
 // has an *offset* to the right of the face: the box's whole depth when it's flat, and 0 when it's
 // open. So as the box opens, every letter slides left at the same speed, and the length of its
 // window decides how long it lingers. All lengths are in tenths of a millimetre.
-import ./fold { Shape }
+import ./fold { Panel, Shape }
 import ./font { Glyph }
 import ./message { Message, Word }
 import ./rect { Rect }
@@ -176,6 +176,43 @@ pub proof fn letters_leave_in_turn(
   claim shows_some(plan.slots[earlier].window, plan.slots[earlier].ink, before)
   claim earlier == later
     or shows_some(plan.slots[earlier].window, plan.slots[earlier].ink, offset - 10)
+}
+
+// Seen straight on, no wall, tab or part of the strut is ever between a window and its letter or
+// its star. A point slides by its share of the box's depth, so these lengths are multiplied by the
+// depth.
+pub proof fn nothing_gets_in_the_way(
+  plan: Plan,
+  slot: Slot,
+  panel: Panel,
+  distance: Int,
+  offset: Int,
+) {
+  require plan.slots.has(slot), panel is not :face | :sky
+  require 0 <= distance <= plan.shape.width_of(panel), 0 <= offset <= plan.shape.depth
+
+  spec depth = plan.shape.depth
+  spec point = fold.spot(plan.shape, panel, distance)
+  spec x = point.across * depth + point.deep * offset
+  claim not ((slot.ink.left + offset) * depth
+    < x
+    < min(slot.ink.right + offset, slot.window.right) * depth)
+  claim not ((slot.star.left + offset) * depth
+    < x
+    < min(slot.star.right + offset, slot.window.right) * depth)
+
+  fold.the_sky_is_clear(plan.shape, panel, distance)
+}
+
+// The probe's window is as easy to cut as a letter's.
+pub proof fn the_porthole_can_be_cut(plan: Plan) {
+  spec window = porthole(plan.shape)
+  claim 100 <= window.left and window.left + 100 <= window.right <= plan.shape.width - 100
+  claim 100 <= window.top and window.top + 100 <= window.bottom <= plan.shape.height - 100
+
+  the_slots_are_the_message(plan, 0)
+  flat_shows_every_letter(plan, plan.slots[0], plan.slots[0])
+  windows_can_be_cut(plan, 0, 0)
 }
 
 // Each window is at least 10 mm each way, 10 mm from the edge and 3 mm from any other.
