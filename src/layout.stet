@@ -19,7 +19,15 @@ const window_height = font.ink_height + 2 * margin
 const half_letter = font.max_ink_width / 2
 
 pub data Ring { radius: Int, words: List<Word> }
-pub data Design { paper: Paper, plan: Plan, rings: List<Ring>, unit: Int }
+
+pub type Design {
+  pub readonly paper: Paper,
+  pub readonly plan: Plan,
+  pub readonly rings: List<Ring>,
+  pub readonly unit: Int,
+}
+  claim @paper.has_room_for(@plan.shape)
+
 pub type TooLong {}
 
 pub fn Design.text(self) -> Text { message.spell(@plan.words) }

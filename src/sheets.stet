@@ -24,7 +24,7 @@ pub fn sky(design: Design) -> Text {
 pub fn probe(design: Design) -> Text {
   shape = design.plan.shape
   left = paper.margin + shape.depth + 100
-  strut_end = left + strip_from(:wall_foot).sum(panel => shape.width_of(panel))
+  strut_end = left + width_from(shape, :wall_foot)
   probe_left = strut_end + 200
   sheet(design, "3 of 3: the probe", [
     piece(design, :jacket, paper.margin, paper.margin),
@@ -126,7 +126,16 @@ fn strip_from(first: Panel) -> List<Panel> {
   panels
 }
 
+fn width_from(shape: Shape, first: Panel) -> Int {
+  strip_from(first).sum(panel => shape.width_of(panel))
+}
+
 fn piece(design: Design, first: Panel, left: Int, top: Int) -> Html {
+  // Every piece is 7 mm from the paper's edges, and leaves 10 mm more for the caption below it.
+  proved require left >= 70 and top >= 70
+  proved require left + width_from(design.plan.shape, first) <= design.paper.width - 70
+  proved require top + design.plan.shape.height_of(first) <= design.paper.height - 170
+
   shape = design.plan.shape
   panels = strip_from(first)
   var printed = List<Html>(), creases = List<Html>(), x = 0
