@@ -40,3 +40,20 @@ test "each letter's ink stays in its box, and touches both its sides" {
 test "what the font lacks has no glyph" {
   expect glyph(each("", "@", "Ж", "1\u{301}", "Ệ", "AB")) is none
 }
+
+fn heights(steps: [Step]) -> List<F64> { steps.map(step => step.end().y).sorted_by(y => y) }
+
+test "an accent leaves its letter the same shape, and stands clear above it or hangs below" {
+  for letter in every_glyph().filter(letter => not letter.accent.is_empty()) {
+    chars = unicode.nfd(letter.text).char_list()
+    plain = glyph("{chars[0]}") else panic("it has an outline")
+    expect letter.strokes.map(step => step.end().x) == plain.strokes.map(step => step.end().x)
+
+    (body, accent) = (heights(letter.strokes), heights(letter.accent))
+    if chars[1] == '\u{327}' {
+      expect accent[0] > body[body.size - 1]
+    } else {
+      expect accent[accent.size - 1] + accent_pen_width / 2.0 < body[0] - F64(pen_width) / 2.0
+    }
+  }
+}

@@ -12,6 +12,8 @@ import re
 import subprocess
 import xml.etree.ElementTree as ElementTree
 
+import letters
+
 PAPERS = {"a4": (297, 210), "letter": (279.4, 215.9), "a3": (420, 297), "tabloid": (431.8, 279.4)}
 CASES = [
     ("X", "letter"),
@@ -23,6 +25,10 @@ CASES = [
     ("REMEMBER ME TO THE PALE BLUE DOT", "a4"),
     ("MY BATTERY IS LOW AND IT'S GETTING DARK", "a3"),
     ("SO LONG AND THANKS FOR ALL THE FISH, SEE YOU OUT THERE", "a3"),
+    # Between them, these have every character in letters.txt.
+    ("ABCDE FGHIJ KLMNO PQRST", "a4"),
+    ("UVWXYZ Ø0123 456789", "letter"),
+    ("&♥?., '-:!¡¿ ÀÉÎÑÜÅŠÇ", "tabloid"),
 ]
 
 
@@ -68,6 +74,21 @@ def ink(group):
         box = bounds(pairs(path.get("d").replace("h.1", " ")), float(path.get("stroke-width", 0)) / 2)
         corners += [box[:2], box[2:]]
     return bounds(corners)
+
+
+def contrast(one, other):
+    """The ratio of two colours' brightness, as WCAG defines it. It's from 1 to 21."""
+
+    def brightness(color):
+        levels = [byte / 255 for byte in bytes.fromhex(color.removeprefix("#"))]
+        red, green, blue = [v / 12.92 if v <= 0.04045 else ((v + 0.055) / 1.055) ** 2.4 for v in levels]
+        return 0.2126 * red + 0.7152 * green + 0.0722 * blue + 0.05
+
+    return max(brightness(one) / brightness(other), brightness(other) / brightness(one))
+
+
+def colors(group):
+    return [path.get("stroke", path.get("fill")) for path in group.findall("{*}path")]
 
 
 def window_bounds(path):
@@ -150,6 +171,35 @@ def assemble(front, rear, strut, angle):
     return rear.points[1].real
 
 
+def read_flat(porthole, windows, prints, offset):
+    """Reads down each ring, from the innermost. Returns its words, as (character, ink, window)."""
+    radius = (porthole[3] - porthole[1]) / 2
+    beacon = complex(porthole[2] - radius, porthole[1] + radius)
+    found = []
+    for window in windows:
+        (group,) = [group for group in prints if gap(window, moved(ink(group), offset)) < 0]
+        box = ink(group)
+        middle = complex((box[0] + box[2]) / 2 + offset, (window[1] + window[3]) / 2)
+        found.append((abs(middle - beacon), (letters.read(group, box, window), box, window)))
+
+    rings, last = [], -math.inf
+    for distance, letter in sorted(found):
+        if distance - last > 5:
+            rings.append([])
+        rings[-1].append(letter)
+        last = distance
+
+    words = []
+    for ring in rings:
+        bottom = -math.inf
+        for name, box, window in sorted(ring, key=lambda letter: letter[2][1]):
+            if window[1] - bottom > (window[3] - window[1]) / 2:
+                words.append([])
+            words[-1].append((name, box, window))
+            bottom = window[3]
+    return words
+
+
 def check(text, paper):
     subprocess.run([os.environ["PROGRAM"], text, "--paper", paper], check=True, capture_output=True)
     (front,) = read_sheet("box/1-face.svg", paper)
@@ -169,16 +219,27 @@ def check(text, paper):
         assert min(hole[2] - hole[0], hole[3] - hole[1], margin(face, hole)) >= 100, "too small to cut"
     assert all(gap(a, b) >= 30 for a, b in itertools.combinations(holes, 2)), "a bridge is too thin"
 
-    letters = [(group[0].text, ink(group)) for group, _, _ in of_class(rear.group, "letter")]
-    stars = [ink(group) for group, _, _ in of_class(rear.group, "star")]
+    prints = [group for group, _, _ in of_class(rear.group, "letter")]
+    words = read_flat(porthole, windows, prints, assemble(front, rear, strut, 0))
+    reading = " ".join("".join(name for name, _, _ in word) for word in words)
+    assert reading == text, f"it reads {reading}"
+    inks = [(name, box) for word in words for name, box, _ in word]
+    windows = [window for word in words for _, _, window in word]
+    holes = [porthole, *windows]
     spelled = heard = text.replace(" ", "")
-    assert len(windows) == len(spelled)
-    assert all(gap(star, box) > 0 for star in stars for _, box in letters), "a star is on a letter"
+    assert len(windows) == len(prints) == len(spelled)
+
+    night = rear.group.find("{*}g[@id='sky']//{*}rect").get("fill")
+    star_prints = [group for group, _, _ in of_class(rear.group, "star")]
+    assert all(contrast(color, night) >= 7 for group in prints for color in colors(group)), "a letter is faint"
+    assert all(contrast(colors(group)[0], night) >= 3 for group in star_prints), "a star is faint"
+    stars = [ink(group) for group in star_prints]
+    assert all(gap(star, box) > 0 for star in stars for _, box in inks), "a star is on a letter"
 
     for quarter_degrees in range(361):
         offset = assemble(front, rear, strut, math.radians(quarter_degrees / 4))
         seen = [
-            [(name, box) for name, box in letters if gap(hole, moved(box, offset)) < 0]
+            [(name, box) for name, box in inks if gap(hole, moved(box, offset)) < 0]
             for hole in holes
         ]
         assert not seen[0], "a letter shows in the porthole"
@@ -196,6 +257,7 @@ def check(text, paper):
     assert all(any(margin(window, star) > 0 for star in stars) for window in windows), "no star"
 
 
+assert set("".join(text for text, _ in CASES)) >= set(letters.SPECIMEN)
 for case in CASES:
     print(*case)
     check(*case)
