@@ -58,14 +58,25 @@ def margin(outer, inner):
     return min(inner[0] - outer[0], inner[1] - outer[1], outer[2] - inner[2], outer[3] - inner[3])
 
 
-def of_class(element, name, dx=0, dy=0):
-    """Finds the elements of a class, each with how far it has been moved."""
+def descendants(element, dx=0, dy=0):
+    """Everything inside an element, each with how far it has been moved."""
     for child in element:
-        shift = numbers(child.get("transform", "0 0"))
+        transform = child.get("transform", "translate(0 0)")
+        assert re.fullmatch(r"translate\(\S+ \S+\)", transform), "a sheet is scaled or turned"
+        shift = numbers(transform)
         x, y = dx + shift[0], dy + shift[1]
-        if child.get("class") == name:
-            yield child, x, y
-        yield from of_class(child, name, x, y)
+        yield child, x, y
+        yield from descendants(child, x, y)
+
+
+def of_class(element, name):
+    return ((child, x, y) for child, x, y in descendants(element) if child.get("class") == name)
+
+
+def is_inside(point, corners):
+    x, y = point
+    edges = itertools.pairwise(corners + corners[:1])
+    return sum((b > y) != (d > y) and x < a + (y - b) * (c - a) / (d - b) for (a, b), (c, d) in edges) % 2 == 1
 
 
 def ink(group):
@@ -92,21 +103,32 @@ def colors(group):
 
 
 def window_bounds(path):
-    found = numbers(path)
-    if "A" in path:
-        return (found[0], found[1], found[2] + found[3], found[9])
-    return tuple(found[:4])
+    """A window is a rectangle, or the porthole, whose right end is a half circle."""
+    if rounded := re.fullmatch(r"M(\d+) (\d+) H(\d+) A(\d+) \4 0 0 1 \3 (\d+) H\1 Z", path):
+        left, top, centre, radius, bottom = map(float, rounded.groups())
+        assert bottom - top == 2 * radius
+        return (left, top, centre + radius, bottom)
+    return tuple(map(float, re.fullmatch(r"M(\d+) (\d+) H(\d+) V(\d+) H\1 Z", path).groups()))
+
+
+def fold_direction(line):
+    """The instructions say that dash-dot creases are mountains, and dashed ones are valleys."""
+    dashes = numbers(line.get("stroke-dasharray"))[::2]
+    return {(True, False): 1, (True,): -1}[tuple(dash > 5 for dash in dashes)]
 
 
 class Piece:
     def __init__(self, group):
         self.group = group
-        self.box = bounds(pairs(next(of_class(group, "cut"))[0].get("points")))
-        self.creases = sorted(
-            (float(line.get("x1")), sign)
-            for kind, sign in [("mountain", 1), ("valley", -1)]
-            for line, _, _ in of_class(group, kind)
-        )
+        self.corners = pairs(group.find("{*}polygon[@class='cut']").get("points"))
+        self.box = bounds(self.corners)
+        assert self.box[:2] == (0, 0)
+        self.creases = []
+        for line in group.findall("{*}line"):
+            x, top, x2, bottom = (float(line.get(name)) for name in ["x1", "y1", "x2", "y2"])
+            assert (x2, top, bottom) == (x, 0, self.box[3]), "a crease isn't straight across"
+            self.creases.append((x, fold_direction(line)))
+        self.creases.sort()
         self.edges = [0] + [x for x, _ in self.creases] + [self.box[2]]
         self.marks = {
             patch.find("{*}text").text: moved(bounds(pairs(patch[0].get("points"))), x, y)
@@ -129,7 +151,33 @@ class Piece:
         return self.points[panel] + (x - self.edges[panel]) * self.headings[panel], self.headings[panel]
 
     def mark(self, letter):
-        return (self.marks[letter][0] + self.marks[letter][2]) / 2
+        left, top, right, bottom = self.marks[letter]
+        assert top + bottom == self.box[3], f"mark {letter} isn't level with its tab"
+        return (left + right) / 2
+
+    def printed_on(self, panel, name):
+        """The elements of a class, which all have to be measured from this panel's corner."""
+        found = list(of_class(self.group, name))
+        assert all((x, y) == (self.edges[panel], 0) for _, x, y in found), f"a {name} has been moved"
+        return [element for element, _, _ in found]
+
+    def covers(self, panel, partner, letter):
+        """Whether this panel hides a mark when it's glued to the middle of it."""
+        left, top, right, bottom = partner.marks[letter]
+        start, end = self.edges[panel : panel + 2]
+        xs = [(start + end + side * (right - left - 1)) / 2 for side in (-1, 1)]
+        ys = [(self.box[3] + side * (bottom - top - 1)) / 2 for side in (-1, 1)]
+        return all(start < x < end and is_inside((x, y), self.corners) for x in xs for y in ys)
+
+
+def check_true_size(root, width, height):
+    style = re.fullmatch(r"@page { margin: 0; size: (\S+)(mm|in) (\S+)\2 }", root.find("{*}style").text)
+    scale = {"mm": 1, "in": 25.4}[style[2]]
+    assert [round(float(style[i]) * scale, 1) for i in (1, 3)] == [width, height], "a browser would shrink it"
+
+    rule, label = root[-2:]
+    assert label.text == "50 mm" and rule.get("transform") is None
+    assert re.fullmatch(r"M\d+ \d+ v(\d+) h500 v-\1", rule.get("d")), "the rule isn't 50 mm long"
 
 
 def read_sheet(path, paper):
@@ -138,10 +186,18 @@ def read_sheet(path, paper):
     assert (root.get("width"), root.get("height")) == (f"{width}mm", f"{height}mm")
     page = tuple(numbers(root.get("viewBox")))
     assert page == (0, 0, round(width * 10), round(height * 10))
+    check_true_size(root, width, height)
     found = [(Piece(group), x, y) for group, x, y in of_class(root, "piece")]
     boxes = [moved(piece.box, x, y) for piece, x, y in found]
     assert all(margin(page, box) >= 70 for box in boxes), "a piece is in the printer's margin"
     assert all(gap(a, b) >= 30 for a, b in itertools.combinations(boxes, 2)), "two pieces touch"
+    # A letter that's printed just above a panel says where that panel's back is glued.
+    labels = [(label.text, float(label.get("x")), float(label.get("y"))) for label in root.findall("{*}text")]
+    for piece, left, top in found:
+        piece.labels = [
+            "".join(text for text, x, y in labels if start < x - left < end and 0 < top - y < 30)
+            for start, end in itertools.pairwise(piece.edges)
+        ]
     return [piece for piece, _, _ in found]
 
 
@@ -213,13 +269,18 @@ def check(text, paper):
     assert strut.edges[1] <= strut.mark("E") - probe.box[2] / 2
     assert strut.mark("E") + probe.box[2] / 2 <= strut.edges[2]
 
-    porthole, *windows = holes = [window_bounds(w.get("d")) for w, _, _ in of_class(front.group, "window")]
+    assert strut.labels == ["C", "", "", "D"]
+    tabs = [(front, 0, rear, "A"), (front, 3, rear, "B"), (strut, 0, rear, "C"), (strut, 3, rear, "D")]
+    for piece, panel, partner, letter in [*tabs, (probe, 0, strut, "E")]:
+        assert piece.covers(panel, partner, letter), f"mark {letter} shows"
+
+    porthole, *windows = holes = [window_bounds(path.get("d")) for path in front.printed_on(1, "window")]
     face = (0, 0, front.edges[2] - front.edges[1], front.box[3])
     for hole in holes:
         assert min(hole[2] - hole[0], hole[3] - hole[1], margin(face, hole)) >= 100, "too small to cut"
     assert all(gap(a, b) >= 30 for a, b in itertools.combinations(holes, 2)), "a bridge is too thin"
 
-    prints = [group for group, _, _ in of_class(rear.group, "letter")]
+    prints = rear.printed_on(1, "letter")
     words = read_flat(porthole, windows, prints, assemble(front, rear, strut, 0))
     reading = " ".join("".join(name for name, _, _ in word) for word in words)
     assert reading == text, f"it reads {reading}"
@@ -230,7 +291,7 @@ def check(text, paper):
     assert len(windows) == len(prints) == len(spelled)
 
     night = rear.group.find("{*}g[@id='sky']//{*}rect").get("fill")
-    star_prints = [group for group, _, _ in of_class(rear.group, "star")]
+    star_prints = rear.printed_on(1, "star")
     assert all(contrast(color, night) >= 7 for group in prints for color in colors(group)), "a letter is faint"
     assert all(contrast(colors(group)[0], night) >= 3 for group in star_prints), "a star is faint"
     stars = [ink(group) for group in star_prints]
