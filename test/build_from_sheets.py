@@ -3,18 +3,19 @@
 
 This knows nothing of the program's model. It measures the cuts, creases, marks and ink that are
 drawn, in tenths of a millimetre. A point seen from above is a complex number: right, and away.
+
+To try other messages by hand, set PROGRAM and pass a number as the seed.
 """
 import cmath
 import itertools
 import math
-import os
 import re
-import subprocess
+import sys
 import xml.etree.ElementTree as ElementTree
 
 import letters
+import messages
 
-PAPERS = {"a4": (297, 210), "letter": (279.4, 215.9), "a3": (420, 297), "tabloid": (431.8, 279.4)}
 CASES = [
     ("X", "letter"),
     ("BYE", "tabloid"),
@@ -182,7 +183,7 @@ def check_true_size(root, width, height):
 
 def read_sheet(path, paper):
     root = ElementTree.parse(path).getroot()
-    width, height = PAPERS[paper]
+    width, height = messages.PAPERS[paper]
     assert (root.get("width"), root.get("height")) == (f"{width}mm", f"{height}mm")
     page = tuple(numbers(root.get("viewBox")))
     assert page == (0, 0, round(width * 10), round(height * 10))
@@ -257,7 +258,7 @@ def read_flat(porthole, windows, prints, offset):
 
 
 def check(text, paper):
-    subprocess.run([os.environ["PROGRAM"], text, "--paper", paper], check=True, capture_output=True)
+    assert messages.run(text, paper)
     (front,) = read_sheet("box/1-face.svg", paper)
     (rear,) = read_sheet("box/2-sky.svg", paper)
     jacket, strut, probe = read_sheet("box/3-probe.svg", paper)
@@ -297,11 +298,13 @@ def check(text, paper):
     stars = [ink(group) for group in star_prints]
     assert all(gap(star, box) > 0 for star in stars for _, box in inks), "a star is on a letter"
 
+    # The sky only slides sideways, so a hole can only show the letters that are level with it.
+    lanes = [[(name, box) for name, box in inks if box[1] < hole[3] and hole[1] < box[3]] for hole in holes]
     for quarter_degrees in range(361):
         offset = assemble(front, rear, strut, math.radians(quarter_degrees / 4))
         seen = [
-            [(name, box) for name, box in inks if gap(hole, moved(box, offset)) < 0]
-            for hole in holes
+            [(name, box) for name, box in lane if gap(hole, moved(box, offset)) < 0]
+            for hole, lane in zip(holes, lanes)
         ]
         assert not seen[0], "a letter shows in the porthole"
         now = "".join(name for shown in seen for name, _ in shown)
@@ -319,6 +322,7 @@ def check(text, paper):
 
 
 assert set("".join(text for text, _ in CASES)) >= set(letters.SPECIMEN)
-for case in CASES:
+seed = int(sys.argv[1]) if len(sys.argv) > 1 else 0
+for case in [*CASES, *messages.generated(seed, 48)]:
     print(*case)
     check(*case)
