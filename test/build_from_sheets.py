@@ -257,11 +257,29 @@ def read_flat(porthole, windows, prints, offset):
     return words
 
 
+class Box:
+    """The five pieces that the program draws for a message, and what can be read through them."""
+
+    def __init__(self, text, paper):
+        assert messages.run(text, paper)
+        (self.front,) = read_sheet("box/1-face.svg", paper)
+        (self.rear,) = read_sheet("box/2-sky.svg", paper)
+        self.jacket, self.strut, self.probe = read_sheet("box/3-probe.svg", paper)
+        self.porthole, *windows = [window_bounds(w.get("d")) for w in self.front.printed_on(1, "window")]
+        self.prints = self.rear.printed_on(1, "letter")
+        self.words = read_flat(self.porthole, windows, self.prints, self.open_to(0))
+        self.windows = [window for word in self.words for _, _, window in word]
+
+    def open_to(self, angle):
+        offset = assemble(self.front, self.rear, self.strut, angle)
+        self.probe.fold([], self.probe.box[2] / 2, *self.strut.at(self.strut.mark("E")))
+        return offset
+
+
 def check(text, paper):
-    assert messages.run(text, paper)
-    (front,) = read_sheet("box/1-face.svg", paper)
-    (rear,) = read_sheet("box/2-sky.svg", paper)
-    jacket, strut, probe = read_sheet("box/3-probe.svg", paper)
+    built = Box(text, paper)
+    front, rear, jacket, strut, probe = built.front, built.rear, built.jacket, built.strut, built.probe
+    words, prints, windows = built.words, built.prints, built.windows
     for picture in ["preview", "opening"]:
         ElementTree.parse(f"box/{picture}.svg")
 
@@ -275,19 +293,15 @@ def check(text, paper):
     for piece, panel, partner, letter in [*tabs, (probe, 0, strut, "E")]:
         assert piece.covers(panel, partner, letter), f"mark {letter} shows"
 
-    porthole, *windows = holes = [window_bounds(path.get("d")) for path in front.printed_on(1, "window")]
+    holes = [built.porthole, *windows]
     face = (0, 0, front.edges[2] - front.edges[1], front.box[3])
     for hole in holes:
         assert min(hole[2] - hole[0], hole[3] - hole[1], margin(face, hole)) >= 100, "too small to cut"
     assert all(gap(a, b) >= 30 for a, b in itertools.combinations(holes, 2)), "a bridge is too thin"
 
-    prints = rear.printed_on(1, "letter")
-    words = read_flat(porthole, windows, prints, assemble(front, rear, strut, 0))
     reading = " ".join("".join(name for name, _, _ in word) for word in words)
     assert reading == text, f"it reads {reading}"
     inks = [(name, box) for word in words for name, box, _ in word]
-    windows = [window for word in words for _, _, window in word]
-    holes = [porthole, *windows]
     spelled = heard = text.replace(" ", "")
     assert len(windows) == len(prints) == len(spelled)
 
@@ -301,7 +315,7 @@ def check(text, paper):
     # The sky only slides sideways, so a hole can only show the letters that are level with it.
     lanes = [[(name, box) for name, box in inks if box[1] < hole[3] and hole[1] < box[3]] for hole in holes]
     for quarter_degrees in range(361):
-        offset = assemble(front, rear, strut, math.radians(quarter_degrees / 4))
+        offset = built.open_to(math.radians(quarter_degrees / 4))
         seen = [
             [(name, box) for name, box in lane if gap(hole, moved(box, offset)) < 0]
             for hole, lane in zip(holes, lanes)
@@ -321,8 +335,9 @@ def check(text, paper):
     assert all(any(margin(window, star) > 0 for star in stars) for window in windows), "no star"
 
 
-assert set("".join(text for text, _ in CASES)) >= set(letters.SPECIMEN)
-seed = int(sys.argv[1]) if len(sys.argv) > 1 else 0
-for case in [*CASES, *messages.generated(seed, 48)]:
-    print(*case)
-    check(*case)
+if __name__ == "__main__":
+    assert set("".join(text for text, _ in CASES)) >= set(letters.SPECIMEN)
+    seed = int(sys.argv[1]) if len(sys.argv) > 1 else 0
+    for case in [*CASES, *messages.generated(seed, 48)]:
+        print(*case)
+        check(*case)
