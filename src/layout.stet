@@ -47,8 +47,6 @@ pub fn arrange(words: Message, paper: Paper) -> Design {
     invariant every design in designs { is_for(design, words, paper) }
 
     for unit in smallest_unit..=largest_unit {
-      invariant every design in designs { is_for(design, words, paper) }
-
       if deepest_design(words, lines, unit, paper) is some(design) { designs.push(design) }
     }
   }

@@ -200,8 +200,6 @@ pub proof fn nothing_gets_in_the_way(
   claim not ((slot.star.left + offset) * depth
     < x
     < min(slot.star.right + offset, slot.window.right) * depth)
-
-  fold.the_sky_is_clear(plan.shape, panel, distance)
 }
 
 // The probe's window is as easy to cut as a letter's.
@@ -211,8 +209,6 @@ pub proof fn the_porthole_can_be_cut(plan: Plan) {
   claim 100 <= window.top and window.top + 100 <= window.bottom <= plan.shape.height - 100
 
   the_slots_are_the_message(plan, 0)
-  flat_shows_every_letter(plan, plan.slots[0], plan.slots[0])
-  windows_can_be_cut(plan, 0, 0)
 }
 
 // Each window is at least 10 mm each way, 10 mm from the edge and 3 mm from any other.
