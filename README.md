@@ -27,23 +27,45 @@ Print the three sheets on one side of ordinary card, at 100%. You'll need a knif
 3 if it can't write a file.
 
 ## What's proved, and what isn't
+The proofs are about panels and rectangles. That the SVG files draw those is only tested.
+
 **Proved** for every size of box, of card with no thickness (src/fold.stet). The proofs measure along
-the face and the walls, so they don't depend on the angle. Folding by real angles is tested to agree.
+the face and the walls, so they hold at every angle. Folding by real angles is tested to agree.
 - Every tab lies on its partner, glued side to glued side, and every crease bends as it's marked.
 - No panel passes through another, or sticks out of the box.
+- In the flat box, the panels stack in an order that keeps every crease and glued joint, with nothing
+  caught inside either. No two panels have to change places as the box shuts.
+
+It's also proved that each of the five pieces is placed at least 7 mm from its paper's edges
+(src/sheets.stet), and that files are only written once a message has been read and a layout of that
+message has passed the check below (src/main.stet).
 
 **Checked on every run,** before anything is written. It's proved that a layout which passes the
 check has these properties, seen straight on (src/plan.stet):
+- It has one window for each letter of the message that was read, and no letter is missing or added.
+  Each letter's rectangle is at least 7 mm tall, and has that letter's proportions.
 - When the box is flat, each letter is whole in its own window, and no letter's star shows in any
   letter's window.
 - When it's open, each of those windows holds a whole star. No part of any letter shows, even if the
   box leans by 3 mm.
-- The letters leave in turn, at least 1 mm of slide apart. None comes back or enters another window.
-- Each letter's window is at least 10 mm each way, 3 mm from any other window and 10 mm from the edge.
+- The letters leave in turn, from the message's last to its first, at least 1 mm of slide apart. None
+  comes back or enters another window.
+- No wall, tab or part of the strut or the probe comes between a window and its letter or its star.
+- Every window, the porthole too, is at least 10 mm each way, 3 mm from any other and 10 mm from the
+  edge.
 
-**Only tested:** that the letters are your message's, in order, and that their ink stays in the
-rectangles which the proofs speak of; that short messages fit; that the probe shows in its porthole;
-and that the SVG files draw this same box, inside a 7 mm margin. For the last,
-test/build_from_sheets.py measures the sheets, folds them through 361 angles and looks in.
+**Only tested.** A program that refused every message would keep all of the above, so it's tested
+that messages of up to 20 letters, in words of up to 8, fit. So is turning what you typed into letters,
+that their ink stays in its rectangles, and that the probe shows in its porthole. Three scripts in
+test/ look at the files themselves:
 
-Nobody has yet built one from real card.
+| Script | Messages | What it checks |
+|-|-|-|
+| build_from_sheets.py | 12 fixed, 48 generated | It measures the sheets, folds them through 361 angles and looks in. The ink has to match the pictures in test/letters.txt, stand out from the sky, and read down the rings with its spaces. It also checks the glue marks, the creases' dashes, the page size and the 50 mm rule. |
+| compare_pictures.py | 12 fixed, 24 generated | preview.svg and opening.svg have the sheets' art and windows, with each panel where the folded sheets put it. The captions say what shows. |
+| in_a_browser.py | One for each paper | In Chromium, each sheet prints on one page of the right size, and no ink is in the 7 mm margin but half the width of a cut line. The letters and stars show as pixels, alike on the sheet and in both pictures. It's skipped if there's no Chromium. |
+
+**Neither.** Nobody has yet built one from real card, so its thickness and spring are untried. Nothing
+checks the wording of the instructions or their small diagram. The two pictures leave out tabs A and
+B, the jacket and the crease lines. The sheets' captions use your machine's font, and are only
+measured in that of the machine that runs the tests.
