@@ -1,5 +1,5 @@
 // These tests run the real main on a simulated machine.
-import server/scenarios { CommandResult, read_file, run_command, write_file }
+import server/scenarios { CommandResult, main_host, read_file, run_command, write_file }
 
 fn with_tool(scene: fn()) {
   scenarios.run(main, autostart: false, files: [("taken", "a file")], scene)
@@ -68,5 +68,17 @@ test "a wrong option exits with 2, and a folder that can't be made with 3" with 
     expect run_command("bye --paper a5").exit_code == 2
     expect run_command("bye --out taken").exit_code == 3
     expect read_file("taken") == "a file"
+  })
+}
+
+test "a run that can't replace the sky leaves the old face to go with it" with scenarios {
+  with_tool(() => {
+    expect run_command("hello").exit_code == 0
+    face = read_file("box/1-face.svg")
+    main_host().edit_disk(disk => { disk.denied = ["box/2-sky.svg"] })
+
+    expect run_command("bye").exit_code == 3
+    is_the_old_face = read_file("box/1-face.svg") == face
+    expect is_the_old_face
   })
 }
