@@ -1,5 +1,9 @@
 // These tests run the real main on a simulated machine.
-import server/scenarios { CommandResult, main_host, read_file, run_command, write_file }
+import server/scenarios {
+  CommandResult, check_concurrent, main_host, read_file, run_command, write_file,
+}
+
+const names: List<Text> = ["1-face.svg", "2-sky.svg", "3-probe.svg", "preview.svg", "opening.svg"]
 
 fn with_tool(scene: fn()) {
   scenarios.run(main, autostart: false, files: [("taken", "a file")], scene)
@@ -34,7 +38,6 @@ test "it writes three sheets and two pictures, and the same ones each time" with
 
 test "a run replaces its own five files, and a refused one changes none" with scenarios {
   with_tool(() => {
-    names = ["1-face.svg", "2-sky.svg", "3-probe.svg", "preview.svg", "opening.svg"]
     expect run_command("bye --out fresh").exit_code == 0
     expect run_command("good night earth --paper a3").exit_code == 0
     write_file("box/mine.svg", "my own drawing")
@@ -81,4 +84,34 @@ test "a run that can't replace the sky leaves the old face to go with it" with s
     is_the_old_face = read_file("box/1-face.svg") == face
     expect is_the_old_face
   })
+}
+
+// Whether each file that's in the folder box is whole, and the same as in this other folder.
+fn is_part_of(other: Str) -> Bool {
+  names.all(name => read_file("box/{name}") is none or is_same_in(other, name))
+}
+
+fn is_all_of(other: Str) -> Bool { names.all(name => is_same_in(other, name)) }
+
+fn is_same_in(other: Str, name: Str) -> Bool {
+  read_file("box/{name}") is some(drawing) and read_file("{other}/{name}") == drawing
+}
+
+test "whatever stops a run, the folder never holds parts of two boxes" with scenarios {
+  with_tool(() => {
+    for command in ["hello --out old", "bye --out new", "hello"] {
+      expect run_command(command).exit_code == 0
+    }
+
+    ended = simulate(() => run_command("bye"))
+    expect is_part_of("old") or is_part_of("new")
+    expect ended.exit_code != 0 or is_all_of("new")
+
+    expect run_command("bye").exit_code == 0
+    expect is_all_of("new")
+  })
+}
+
+test "two runs at once leave one whole box" with scenarios {
+  with_tool(() => check_concurrent("hello", "bye"))
 }
