@@ -14,6 +14,7 @@
 5. Nothing passes through anything else as the box opens and shuts.
 6. I can cut every window by hand, and the card between the windows holds.
 7. What I print is that box: at true size, whole, and inside my printer's margins.
+8. The files in a folder are all of one box, whatever stopped the run that wrote them.
 
 ## Other rules
 - The message is set in capitals. It reads down each ring, from the innermost outward, and a word is
@@ -22,5 +23,6 @@
   ellipsis become their plain forms. Any other character that the font lacks is refused by name.
 - The box's depth and the letters' size, from 7 mm to 25 mm, are chosen to suit the message.
 - The same message on the same paper always gives the same files.
-- A run replaces its five files in the folder, one at a time, and leaves any others alone. A refused
-  message writes nothing.
+- A run replaces its five files in the folder, and leaves any others alone. A refused message writes
+  nothing. A run that's cut short may leave some of the five missing, and a second run in the same
+  folder waits for the first.

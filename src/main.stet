@@ -1,5 +1,6 @@
 // last-message WORD... [--out FOLDER] [--paper SIZE]
 import cli
+import file_changes
 import io
 import system
 import ./layout { Design }
@@ -39,9 +40,20 @@ fn drawings(design: Design) -> List<(Text, Text)> {
   ]
 }
 
-fn save(design: Design, folder: Path) {
-  io.make_folders(folder)
-  for (name, contents) in drawings(design) { io.save("{folder}/{name}", contents) }
+fn save(design: Design, folder: Path) { replace_together(folder, drawings(design)) }
+
+// Sheets from two boxes look alike and don't fit together, so the old files all go before any new
+// one takes its name. The new ones are written first, so that a full disk leaves the old box.
+fn replace_together(path: Path, files: [(Text, Text)]) {
+  folder = io.Folder.open_or_create(path)
+  _lock = folder.lock()
+  file_changes.save_many(batch => {
+    for (name, contents) in files {
+      batch.stage(folder, name, file_changes.SaveOptions { mode: 0o666 }, add => add(contents))
+    }
+
+    for (name, _) in files { folder.remove(name) }
+  })
 }
 
 fn why_unreadable(reason: message.Unreadable) -> Text {

@@ -2,6 +2,7 @@
 import server/scenarios {
   CommandResult, check_concurrent, main_host, read_file, run_command, write_file,
 }
+import system { FakeDisk }
 
 const names: List<Text> = ["1-face.svg", "2-sky.svg", "3-probe.svg", "preview.svg", "opening.svg"]
 
@@ -113,5 +114,30 @@ test "whatever stops a run, the folder never holds parts of two boxes" with scen
 }
 
 test "two runs at once leave one whole box" with scenarios {
+  set_time_limit(120s)
   with_tool(() => check_concurrent("hello", "bye"))
+}
+
+const most_changes = 60
+
+fn stand_ins(contents: Str) -> List<(Text, Text)> { names.map(name => (name, contents)) }
+
+// Drawing is too slow for the simulation above to try every fault, and this draws nothing.
+test "a failure or a power cut at any change leaves old files or new, and a rerun tidies up"
+    with Fs, Disk, FileInfo, FileControl = FakeDisk.new() {
+  replace_together("box", stand_ins("old"))
+  changes = each(0..=most_changes)
+  if each(true, false) { Disk.power_loss_after = changes } else { Fs.failing_changes = [changes] }
+  var has_finished = true
+  replace_together("box", stand_ins("new")) catch _ { has_finished = false }
+  expect has_finished or changes < most_changes
+
+  Fs.failing_changes = []
+  Disk.restart(each(0..10))
+  left = names.filter_map(name => Fs.files.get("box/{name}").map(bytes => bytes.utf8_lossy()))
+  expect left.all(text => text == "old") or left.all(text => text == "new")
+  expect not has_finished or left.count(text => text == "new") == names.size
+
+  replace_together("box", stand_ins("new"))
+  expect io.list_names("box") == names.sorted()
 }
