@@ -67,6 +67,16 @@ test "a message that can't be made is refused with a reason, and nothing is writ
   })
 }
 
+test "a character that's invisible, or looks like a letter, is refused by its number"
+    with scenarios {
+  with_tool(() => {
+    advice = "Use A to Z, 0 to 9 and . , ' - : ! ? & ♥"
+    expect run_command("good\u{200b}bye")
+      == refusal("there's no letter for \"\u{200b}\" (U+200B). {advice}")
+    expect run_command("5µ") == refusal("there's no letter for \"µ\" (U+00B5). {advice}")
+  })
+}
+
 test "a wrong option exits with 2, and a folder that can't be made with 3" with scenarios {
   with_tool(() => {
     expect run_command("bye --paper a5").exit_code == 2

@@ -35,6 +35,8 @@ pub fn spell(words: [Word]) -> Text {
 
 expect spell(parse("  Good night,\n\tEarth ")) == "GOOD NIGHT, EARTH"
 expect spell(parse("¡adio\u{301}s! tschüß, it’s ❤️…")) == "¡ADIÓS! TSCHÜSS, IT'S ❤..."
+expect spell(parse("i ♥\u{fe0e} u")) == "I ♥ U"
+expect spell(parse("it\u{2bc}s good\u{2011}bye \u{2015}")) == "IT'S GOOD-BYE -"
 expect parse("à")[0].size == 1
 expect parse(" \n") fails :empty
 expect parse("bye @ll") fails :unknown_character("@")
