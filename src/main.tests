@@ -151,3 +151,13 @@ test "a failure or a power cut at any change leaves old files or new, and a reru
   replace_together("box", stand_ins("new"))
   expect io.list_names("box") == names.sorted()
 }
+
+test "whatever character is refused, the reason says which one was typed" {
+  for code in 0..0x20000 {
+    typed = Char.of(u32(code)) else continue
+    _ = message.parse("a {typed}") catch e {
+      name = if 0x20 < code < 0x7f { "\"{typed}\"" } else { "U+{code.hex(4).upper_ascii()}" }
+      expect why_unreadable(e).contains(name)
+    }
+  }
+}
