@@ -20,7 +20,8 @@
 - The message is set in capitals. It reads down each ring, from the innermost outward, and a word is
   never split between rings. So no word can be longer than a ring, which is 13 letters on A4.
 - A punctuation mark counts as a letter, and has a window. Curly apostrophes, long dashes and an
-  ellipsis become their plain forms. Any other character that the font lacks is refused by name.
+  ellipsis become their plain forms. Any other character that the font lacks is refused, with its
+  Unicode number unless it's plain ASCII.
 - The box's depth and the letters' size, from 7 mm to 25 mm, are chosen to suit the message.
 - The same message on the same paper always gives the same files.
 - A run replaces its five files in the folder, and leaves any others alone. A refused message writes

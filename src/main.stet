@@ -60,8 +60,18 @@ fn why_unreadable(reason: message.Unreadable) -> Text {
   match reason {
     :empty => "give a few words of farewell, as in: last-message good night earth"
     :unknown_character(character) =>
-      "there's no letter for \"{character}\". Use A to Z, 0 to 9 and . , ' - : ! ? & ♥"
+      "there's no letter for {name_of(character)}. Use A to Z, 0 to 9 and . , ' - : ! ? & ♥"
   }
+}
+
+// A character may be invisible, or look just like one that's allowed, so this adds its number.
+fn name_of(character: Str) -> Text {
+  is_plain = character.bytes.all(byte => byte is '!'..='~')
+  is_stray_bytes = system.encode_file_name(character) != copy character.bytes  // It isn't UTF-8.
+  if is_plain or is_stray_bytes { return "\"{character}\"" }
+
+  numbers = character.char_list().map(part => "U+{Int(part).hex(4).upper_ascii()}")
+  "\"{character}\" ({numbers.join(" ")})"
 }
 
 fn why_too_long(words: Message, paper: Paper) -> Text {

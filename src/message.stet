@@ -6,21 +6,32 @@ pub type Word = List<Glyph> where it.size > 0
 pub type Message = List<Word> where it.size > 0
 pub type Unreadable = empty | unknown_character(Text)
 
+// Phones and word processors put these in place of what was typed.
+table plain_form(character: Char) -> Str? {
+  '‘' or '’' or '\u{2bc}'               => "'"
+  '…'                                   => "..."
+  '\u{2010}'..='\u{2015}'               => "-"
+  // These only pick the style of the character before, such as a red heart or a plain one.
+  '\u{fe00}'..='\u{fe0f}' or '\u{e0100}'..='\u{e01ef}' => ""
+  '\u{180b}'..='\u{180d}' or '\u{180f}' => ""
+  else                                  => none
+}
+
 pub fn parse(text: Str) -> Message {
-  // Phones and word processors put these in place of what was typed.
-  plain = unicode.upper(text)
-    .replace("’", "'")
-    .replace("‘", "'")
-    .replace("…", "...")
-    .replace("–", "-")
-    .replace("—", "-")
-    .replace("\u{fe0f}", "")
+  var plain = ""
+  for character in text.chars {
+    if plain_form(character) is some(form) { plain.add(form) } else { plain.push_char(character) }
+  }
 
   var words = List<Word>()
   for word in unicode.words(plain) {
     var glyphs = List<Glyph>()
-    for character in unicode.graphemes(word) {
-      glyphs.push(font.glyph(character) else fail Unreadable.unknown_character(character))
+    for typed in unicode.graphemes(word) {
+      // One letter can have two capitals, as ß does.
+      capitals = unicode.upper(typed)
+      for capital in unicode.graphemes(capitals) {
+        glyphs.push(font.glyph(capital) else fail Unreadable.unknown_character(typed))
+      }
     }
 
     words.push(glyphs)

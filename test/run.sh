@@ -13,3 +13,9 @@ code=0
 [ "$code" = 1 ]
 grep -q "doesn't fit" err
 [ ! -e long ]
+
+# A byte that isn't UTF-8 has no Unicode number.
+code=0
+"$PROGRAM" "$(printf 'caf\351')" 2> err || code=$?
+[ "$code" = 1 ]
+grep -qF 'no letter for "\x{e9}". Use' err
