@@ -25,3 +25,10 @@ test "in the animation, the sky slides by the box's depth, and the probe by two 
   picture = animation(design)
   expect picture.contains("scale(590 1)") and picture.contains("scale(394 1)")
 }
+
+test "a message of one or two letters has six different pictures too" {
+  picture = stages(design_for(each("x", "hi")))
+  frames = picture.split_text("<g transform='translate(").list().last_items(6)
+  drawn = frames.map(frame => copy (frame.cut('>').1 else "").cut_text("</text>").0)
+  expect Set.of(drawn).size == 6
+}
