@@ -15,6 +15,9 @@ from build_from_sheets import CASES, Box, bounds, gap, margin, moved, numbers, p
 
 IDENTITY = (1, 0, 0, 1, 0, 0)
 
+# These have the fewest exits to choose the preview's moments from.
+SHORTEST = [(letter * size, "a4") for letter in "W!" for size in (1, 2, 3)]
+
 
 def tag(element):
     return element.tag.partition("}")[2]
@@ -164,7 +167,8 @@ def check(text, paper):
     built = Box(text, paper)
     frames, view = read_picture("preview", built)
     angles, straight, boxes = zip(*map(view, frames))
-    assert straight == (True,) * 5 + (False,) and list(angles[:5]) == sorted(angles[:5])
+    assert straight == (True,) * 5 + (False,)
+    assert all(b - a > 1 for a, b in itertools.pairwise(angles[:5])), "a picture is no further open than the last"
     assert [round(angles[i], 1) for i in (0, 4, 5)] == [0, 90, 90]
     assert all(gap(a, b) > 0 for a, b in itertools.combinations(boxes, 2)), "two pictures overlap"
     opening = [f"Opening: {heard(built, degrees)}" for degrees in angles[1:4]]
@@ -179,6 +183,6 @@ def check(text, paper):
     assert angles == sorted(angles[:opened]) + sorted(angles[opened:], reverse=True), "it doesn't open and shut"
 
 
-for case in [*CASES, *messages.generated(1, 24)]:
+for case in [*CASES, *SHORTEST, *messages.generated(1, 24)]:
     print(*case)
     check(*case)
