@@ -38,12 +38,9 @@ data View { offset: Int, yaw: F64 = 0.0, pitch: F64 = 0.0 }
 
 // Five moments of the opening, seen straight on, and then the open box from above.
 pub fn stages(design: Design) -> Text {
-  (shape, slots) = (design.plan.shape, design.plan.slots)
+  shape = design.plan.shape
   var frames: List<(View, Text)> = [(View { offset: shape.depth }, "Flat: {design.text()}")]
-  for thirds in [2, 1, 0] {
-    // The letter after this one has just gone.
-    last = slots[slots.size * thirds / 3]
-    offset = plan.last_glimpse(last) + min(last.ink.width() / 2, pause(design))
+  for offset in offsets_on_the_way(design) {
     frames.push((View { offset }, "Opening: {still_heard(design, offset)}"))
   }
 
@@ -63,10 +60,20 @@ pub fn stages(design: Design) -> Text {
   svg.picture(design.text(), page.width(), page.height(), parts)
 }
 
-// How far the sky slides between two letters' exits.
-fn pause(design: Design) -> Int {
-  [first, second, ..] = design.plan.slots[..] else return design.plan.shape.depth
-  plan.last_glimpse(second) - plan.last_glimpse(first)
+// Three moments between flat and open, with some of the message still showing in each.
+fn offsets_on_the_way(design: Design) -> List<Int> {
+  slots = design.plan.slots
+  silence = plan.last_glimpse(slots[0])
+  if slots.size < 3 {
+    return [3, 2, 1].map(quarters => silence + (design.plan.shape.depth - silence) * quarters / 4)
+  }
+
+  pause = plan.last_glimpse(slots[1]) - silence
+  [2, 1, 0].map(thirds => {
+    // The letter after this one has just gone.
+    last = slots[slots.size * thirds / 3]
+    plan.last_glimpse(last) + min(last.ink.width() / 2, pause)
+  })
 }
 
 // The part of the message that's still in its windows.
