@@ -10,7 +10,7 @@ import ./message { Message, Word }
 import ./rect { Rect }
 
 pub const min_window = 100  // A window's shortest side.
-pub const min_letter = 70  // A letter's height.
+pub const min_letter = 70  // A letter's height, and its star's.
 pub const min_bridge = 30  // The card between two windows.
 pub const frame = 100  // The card between a window and the face's edge, which hides the tabs.
 pub const min_margin = 15  // Around a letter or a star in its window.
@@ -82,8 +82,8 @@ fn is_sound_alone(shape: Shape, slot: Slot) -> Bool {
     and slot.ink.width() > 0
     and slot.ink.height() >= min_letter
     and slot.ink.width() * font.ink_height == slot.ink.height() * slot.glyph.width
-    and slot.star.width() > 0
-    and slot.star.height() > 0
+    and slot.star.width() == slot.star.height()
+    and slot.star.height() >= min_letter
     and clear_sky.contains(slot.ink)
     and clear_sky.contains(slot.star)
     and slot.window.contains(slot.ink.moved(shape.depth).grown(min_margin))
@@ -140,6 +140,12 @@ pub proof fn letters_fill_their_rectangles(plan: Plan, slot: Slot) {
   spec height = slot.ink.bottom - slot.ink.top
   claim height >= 70
   claim (slot.ink.right - slot.ink.left) * 14 == slot.glyph.width * height
+}
+
+// A star is drawn to fill a square, and is large enough to take a letter's place.
+pub proof fn stars_are_more_than_specks(plan: Plan, slot: Slot) {
+  require plan.slots.has(slot)
+  claim slot.star.right - slot.star.left == slot.star.bottom - slot.star.top >= 70
 }
 
 pub proof fn flat_shows_every_letter(plan: Plan, slot: Slot, other: Slot) {

@@ -60,3 +60,11 @@ test "a letter's rectangle has to be its own shape, and large enough to read" {
   short = Rect { ..second.ink, left: second.ink.right - 45, bottom: second.ink.top + 63 }
   expect not is_approved(first, Slot { ..second, ink: each(narrow, short) })
 }
+
+test "a star has to be square, and as tall as the smallest letter" {
+  first = slot(1500, 100, 385)
+  second = slot(1500, 230, 375)
+  (width, height) = each((69, 69), (1, 1), (71, 70), (70, 1))
+  star = Rect.at(second.star.left, second.star.top, width, height)
+  expect not is_approved(first, Slot { ..second, star })
+}
