@@ -44,7 +44,7 @@ const steps: List<Text> = [
   "1. Print all three sheets on card at 100%, and check the 50 mm rule on each.",
   "2. Score the creases, each marked by a tick. Cut out the five pieces, and every crossed window.",
   "3. Bend each crease both ways. Leave dash-dot creases as mountains, and dashed as valleys.",
-  "4. Lay the sky flat. Glue the backs of the strut's ends, and only those, to marks C and D.",
+  "4. Lay the sky flat. Glue only the backs of the strut's ends to marks C and D, with its E upright.",
   "5. Glue the probe to mark E, with its dish to the right.",
   "6. Glue the jacket to the blank back of the sky's narrow wall, clear of the crease.",
   "7. Fold tabs A and B right under the face, and glue their printed sides.",
