@@ -26,6 +26,9 @@ Print the three sheets on one side of ordinary card, at 100%. You'll need a knif
 `. , ' - : ! ? ¡ ¿ & ♥`. It exits with 1 for a message that it can't make, 2 for a wrong option, and
 3 if it can't write a file.
 
+A word that begins with a dash is taken for an option, so `bye -oscar` writes BYE to the folder
+`scar`. To keep it in the message, put `--` first: `out/last-message --paper a3 -- bye -oscar`.
+
 ## What's proved, and what isn't
 The proofs are about panels and rectangles. That the SVG files draw those is only tested.
 

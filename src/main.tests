@@ -77,6 +77,14 @@ test "a character that's invisible, or looks like a letter, is refused by its nu
   })
 }
 
+test "a word that begins with a dash is part of the message inside quotes, or after --"
+    with scenarios {
+  with_tool(() => {
+    ended = run_command(each("'bye -oscar'", "-- bye -oscar"))
+    expect ended.exit_code == 0 and ended.stdout.starts_with("BYE -OSCAR\n")
+  })
+}
+
 test "a wrong option exits with 2, and a folder that can't be made with 3" with scenarios {
   with_tool(() => {
     expect run_command("bye --paper a5").exit_code == 2
