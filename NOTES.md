@@ -4,7 +4,14 @@
 - How long is "a few words"? Here it's as much as the paper holds with windows that can be cut by
   hand. A longer message is refused, and never shrunk further or cut short.
 - "Seen straight on" is taken to mean along lines square to the face, as from across a room. From
-  close up, or from the side, one can peek behind the face and find letters in the open box.
+  the side, or from close up, one can peek behind the face and find letters in the open box. Facing
+  its middle, their edges can show from about 55 cm on A4 or Letter, and from about 2 m on the larger
+  papers. Should it be silent from nearer? The rings would be further apart, and hold fewer letters.
+- Should the open box latch? Only the stiffness of its creases keeps it square, and a letter can show
+  once it leans by more than 3 mm, which is 2 to 6 degrees. A latch would be one more piece to make,
+  and to release before pressing it shut.
+- Is a 7 mm margin enough? A printer that needs more loses the edge of the box. The outermost cut lines
+  are centred on that margin, so half of each, 0.1 mm, is in it. A wider one makes a smaller box.
 
 ## Rules that must always hold
 1. When the box is flat, I can read my whole message, each letter in a window of its own.

@@ -46,26 +46,27 @@ message has passed the check below (src/main.stet).
 **Checked on every run,** before anything is written. It's proved that a layout which passes the
 check has these properties, seen straight on (src/plan.stet):
 - It has one window for each letter of the message that was read, and no letter is missing or added.
-  Each letter's rectangle is at least 7 mm tall, and has that letter's proportions.
+  Each letter's rectangle, which includes any accent, is at least 7 mm tall and has its proportions.
 - When the box is flat, each letter is whole in its own window, and no letter's star shows in any
   letter's window.
-- When it's open, each of those windows holds a whole star. No part of any letter shows, even if the
-  box leans by 3 mm.
-- The letters leave in turn, from the message's last to its first, at least 1 mm of slide apart. None
-  comes back or enters another window.
+- When it's open, each of those windows holds a whole star, whose square is at least 7 mm wide. No
+  part of any letter shows, even if the box leans by 3 mm.
+- The letters vanish in turn, from the message's last to its first, at least 1 mm of slide apart.
+  Several may be part way out at once. None comes back or enters another window.
 - No wall, tab or part of the strut or the probe comes between a window and its letter or its star.
 - Every window, the porthole too, is at least 10 mm each way, 3 mm from any other and 10 mm from the
   edge.
 
 **Only tested.** A program that refused every message would keep all of the above, so it's tested
 that messages of up to 20 letters, in words of up to 8, fit. So is turning what you typed into letters,
-that their ink stays in its rectangles, and that the probe shows in its porthole. Three scripts in
-test/ look at the files themselves:
+that their ink stays in its rectangles, that the windows are in reading order, and that the probe shows
+in its porthole. It's tested that a kill, a power cut, a failing disk or a second run never leaves
+files of two boxes in one folder. Three scripts in test/ look at the files themselves:
 
 | Script | Messages | What it checks |
 |-|-|-|
 | build_from_sheets.py | 12 fixed, 48 generated | It measures the sheets, folds them through 361 angles and looks in. The ink has to match the pictures in test/letters.txt, stand out from the sky, and read down the rings with its spaces. It also checks the glue marks, the creases' dashes, the page size and the 50 mm rule. |
-| compare_pictures.py | 12 fixed, 24 generated | preview.svg and opening.svg have the sheets' art and windows, with each panel where the folded sheets put it. The captions say what shows. |
+| compare_pictures.py | 18 fixed, 24 generated | preview.svg and opening.svg have the sheets' art and windows, with each panel where the folded sheets put it. The preview's first five pictures open step by step, and the captions say what shows. |
 | in_a_browser.py | One for each paper | In Chromium, each sheet prints on one page of the right size, and no ink is in the 7 mm margin but half the width of a cut line. The letters and stars show as pixels, alike on the sheet and in both pictures. It's skipped if there's no Chromium. |
 
 **Neither.** Nobody has yet built one from real card, so its thickness and spring are untried. Nothing
