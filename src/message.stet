@@ -12,7 +12,8 @@ table plain_form(character: Char) -> Str? {
   '…'                                   => "..."
   '\u{2010}'..='\u{2015}'               => "-"
   // These only pick the style of the character before, such as a red heart or a plain one.
-  '\u{fe00}'..='\u{fe0f}' or '\u{e0100}'..='\u{e01ef}' => ""
+  '\u{fe00}'..='\u{fe0f}'               => ""
+  '\u{e0100}'..='\u{e01ef}'             => ""
   '\u{180b}'..='\u{180d}' or '\u{180f}' => ""
   else                                  => none
 }
