@@ -1,17 +1,7 @@
 # Notes
 
 ## Open questions about the spec
-- How long is "a few words"? Here it's as much as the paper holds with windows that can be cut by
-  hand. A longer message is refused, and never shrunk further or cut short.
-- "Seen straight on" is taken to mean along lines square to the face, as from across a room. From
-  the side, or from close up, one can peek behind the face and find letters in the open box. Facing
-  its middle, their edges can show from about 55 cm on A4 or Letter, and from about 2 m on the larger
-  papers. Should it be silent from nearer? The rings would be further apart, and hold fewer letters.
-- Should the open box latch? Only the stiffness of its creases keeps it square, and a letter can show
-  once it leans by more than 3 mm, which is 2 to 6 degrees. A latch would be one more piece to make,
-  and to release before pressing it shut.
-- Is a 7 mm margin enough? A printer that needs more loses the edge of the box. The outermost cut lines
-  are centred on that margin, so half of each, 0.1 mm, is in it. A wider one makes a smaller box.
+None.
 
 ## Rules that must always hold
 1. When the box is flat, I can read my whole message, each letter in a window of its own.
@@ -22,8 +12,28 @@
 6. I can cut every window by hand, and the card between the windows holds.
 7. What I print is that box: at true size, whole, and inside my printer's margins.
 8. The files in a folder are all of one box, whatever stopped the run that wrote them.
+9. On its stand, the box stays square enough that I can't see any part of any letter, straight on.
+10. The stand fits its own box, hides no window, and passes through nothing.
 
 ## Other rules
+- "A few words" is as much as the paper holds with windows that can be cut by hand. A longer message
+  is refused, and never shrunk further or cut short.
+- "Straight on" means square to the face, as from across a room. From the side, or from close up, one
+  can peek behind the face and find letters in the open box.
+- The box has no latch. On its stand it can't lean more than 3 mm either way, with all the play taken
+  up. The stand's shape does that, and not friction or the stiffness of a crease.
+- The stand goes into place without forcing, and holds the box that square, in any card from 0.2 to
+  0.4 mm thick, and when it's made up to 0.5 mm too long, short, wide or narrow.
+- The box stands level on the stand, which never touches the strut or the probe, and never shows in a
+  window straight on. It gives the box a floor of night sky, and leaves the top open. Whatever else
+  shows of it is printed like the cloth.
+- The stand packs within the outline of the flat box. It's set up and taken away with no glue or tool,
+  and the box then presses shut as before.
+- The stand says how to open the box, stand it and hear the probe again, in words at least 3 mm tall
+  that are hidden once it's in place.
+- Every sheet has a 7 mm margin. The outermost cut lines are centred on its edge.
+- The flat size that a run prints is the box's width plus its depth, by its height, each rounded down
+  to a whole millimetre.
 - The message is set in capitals. It reads down each ring, from the innermost outward, and a word is
   never split between rings. So no word can be longer than a ring, which is 13 letters on A4.
 - A punctuation mark counts as a letter, and has a window. Curly apostrophes, long dashes and an
@@ -31,6 +41,6 @@
   Unicode number unless it's plain ASCII.
 - The box's depth and the letters' size, from 7 mm to 25 mm, are chosen to suit the message.
 - The same message on the same paper always gives the same files.
-- A run replaces its five files in the folder, and leaves any others alone. A refused message writes
-  nothing. A run that's cut short may leave some of the five missing, and a second run in the same
-  folder waits for the first.
+- A run replaces its six files in the folder, or an older box's five, and leaves any others alone. A
+  refused message writes nothing. A run that's cut short may leave some of the six missing, and a
+  second run in the same folder waits for the first.
