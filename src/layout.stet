@@ -27,6 +27,7 @@ pub type Design {
   pub readonly unit: Int,
 }
   claim @paper.has_room_for(@plan.shape)
+  claim @plan.shape == @paper.shape(@plan.shape.depth)
 
 pub type TooLong {}
 
