@@ -110,7 +110,7 @@ fn track(shape: Shape, slot: Slot) -> Rect {
 // The rest of this file says what someone who holds the box sees, and proves it of every Plan. It
 // shares none of the tests above, and states its own lengths.
 
-spec fn shows_some(window: Rect, print: Rect, offset: Int) -> Bool {
+pub spec fn shows_some(window: Rect, print: Rect, offset: Int) -> Bool {
   max(window.left, print.left + offset) < min(window.right, print.right + offset)
     and max(window.top, print.top) < min(window.bottom, print.bottom)
 }
