@@ -1,13 +1,15 @@
-// What's printed on each panel, measured from its top left corner.
+// What's printed on each panel, and each part of the stand, measured from its top left corner.
 import markup
 import random { Rng }
 import ./cloth { Star, Trim, blue, cream, indigo, night, ochre, orange }
 import ./fold { Panel }
-import ./font { Point, Step }
+import ./font { Glyph, Point, Step }
 import ./layout { Design }
+import ./message
 import ./outline
-import ./plan { Slot }
+import ./plan
 import ./rect { Rect }
+import ./stand { Part }
 import ./svg
 
 pub fn panel(design: Design, which: Panel) -> Html {
@@ -24,6 +26,20 @@ pub fn panel(design: Design, which: Panel) -> Html {
   }
 
   svg.clipped(which.name, svg.polygon(outline.corners(shape, [which])), art)
+}
+
+pub fn stand_part(design: Design, which: Part) -> Html {
+  shape = design.plan.shape
+  area = Rect.at(0, 0, stand.length(shape), stand.width_of(shape, which))
+  var rng = random.stream(seed(design), Panel.all.size + Int(which))
+  art = match which {
+    :base => underside(area)
+    :back_brim | :front_brim => hem(edit rng, area)
+    :back_riser | :front_riser => darkness(edit rng, area, [])
+    :floor => starry_floor(edit rng, area)
+  }
+
+  svg.clipped(which.name, svg.polygon(area.corners()), art)
 }
 
 // Each message has a cloth of its own, which is the same every time.
@@ -183,7 +199,7 @@ fn sky(edit rng: Rng, design: Design, area: Rect) -> Html {
     parts.push("<g class='star'>{star}</g>")
   }
 
-  Html.join(parts + slots.map(slot => letter(slot)))
+  Html.join(parts + slots.map(slot => letter(slot.glyph, slot.ink)))
 }
 
 // The outside of a wall: a column of medallions on crackled orange.
@@ -242,17 +258,84 @@ fn probe(edit rng: Rng, area: Rect) -> Html {
   ])
 }
 
-fn letter(slot: Slot) -> Html {
-  unit = F64(slot.ink.height()) / F64(font.ink_height)
-  strokes =
-    svg.stroke(in_box(slot.glyph.strokes, slot.ink, unit), cream, F64(font.pen_width) * unit)
-  accent: Html = if slot.glyph.accent.is_empty() {
-    ""
-  } else {
-    svg.stroke(in_box(slot.glyph.accent, slot.ink, unit), cream, font.accent_pen_width * unit)
+fn starry_floor(edit rng: Rng, area: Rect) -> Html {
+  var places = List<Rect>()
+  for _ in 0..area.width() * area.height() / 20_000 {
+    place = square_in(edit rng, area.grown(-10), rng.between(40, 110))
+    if not places.any(other => other.grown(30).overlaps(place)) { places.push(place) }
   }
 
-  "<g class='letter'><desc>{slot.glyph.text}</desc>{strokes}{accent}</g>"
+  var parts: List<Html> = [darkness(edit rng, area, places)]
+  for i, place in places {
+    parts.push(cloth.star(nth_star(i), middle(place), F64(place.width()) / 2.0))
+  }
+
+  Html.join(parts)
+}
+
+// A brim is the walls' border in small: a row of medallions on crackled orange.
+fn hem(edit rng: Rng, area: Rect) -> Html {
+  band = Rect { ..area, top: 12, bottom: area.bottom - 12 }
+  var parts: List<Html> = [
+    svg.fill(area, ochre),
+    svg.fill(band, orange),
+    cloth.crackle(edit rng, area),
+    svg.stroke("M0 {band.top} H{area.right} M0 {band.bottom} H{area.right}", indigo, 4.0),
+  ]
+
+  count = area.width() / (2 * area.height())
+  pitch = F64(area.width()) / F64(count)
+  for i in 0..count {
+    centre = Point { ..middle(area), x: pitch * (F64(i) + 0.5) }
+    parts.push(cloth.medallion(edit rng, nth_star(i), centre, 24.0))
+  }
+
+  beads = List.filled_by(count + 1, i => Point { ..middle(area), x: pitch * F64(i) })
+  Html.join(parts + [cloth.dots(beads, indigo, 18.0)])
+}
+
+// These are for the person who gets the box, who never sees the sheets.
+const directions: List<Text> = [
+  "Open the box by easing its sides together. Pop up this step, stars on top,",
+  "and set the box over it. Lift off and press flat to hear the probe again.",
+]
+
+const directions_height = 35
+
+// The directions are in the message's own lettering, which is the same size on every machine.
+fn underside(area: Rect) -> Html {
+  var parts: List<Html> = [svg.fill(area, indigo)]
+  for i, line in directions {
+    words = message.parse(line) catch _ { panic("the font has every letter of the directions") }
+    var letters = List<Html>(), left = 0, right = 0
+    for word in words {
+      for glyph in word {
+        right = left + (glyph.width * directions_height).ceil_div(font.ink_height)
+        letters.push(letter(glyph, Rect { left, top: 0, right, bottom: directions_height }))
+        left = right + 3
+      }
+
+      left += 15
+    }
+
+    parts.push(
+      svg.moved((area.width() - right) / 2, area.height() / 2 - 55 + 75 * i, Html.join(letters))
+    )
+  }
+
+  Html.join(parts)
+}
+
+fn letter(glyph: Glyph, ink: Rect) -> Html {
+  unit = F64(ink.height()) / F64(font.ink_height)
+  strokes = svg.stroke(in_box(glyph.strokes, ink, unit), cream, F64(font.pen_width) * unit)
+  accent: Html = if glyph.accent.is_empty() {
+    ""
+  } else {
+    svg.stroke(in_box(glyph.accent, ink, unit), cream, font.accent_pen_width * unit)
+  }
+
+  "<g class='letter'><desc>{glyph.text}</desc>{strokes}{accent}</g>"
 }
 
 fn in_box(steps: [Step], box: Rect, unit: F64) -> Text {

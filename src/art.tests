@@ -1,4 +1,3 @@
-import ./message
 import ./paper { Paper }
 
 fn design_for(text: Str, paper: Paper = :a4) -> Design {
@@ -21,4 +20,20 @@ test "the face is dyed indigo, ochre and orange, and each message cracks its own
   drawing = panel(design_for("SO LONG"), :face).into_text()
   expect [indigo, ochre, orange].all(dye => drawing.contains(dye))
   expect drawing != panel(design_for("GO LONG"), :face).into_text()
+}
+
+test "the stand's floor is night sky, its brims are cloth, and only its base has words" {
+  design = design_for(each("I", "THANK YOU FOR LISTENING"), each(Paper.letter, :tabloid))
+  for which in Part.all {
+    drawing = stand_part(design, which).into_text()
+    expect not drawing.contains("NaN") and not drawing.contains("Infinity")
+    expect drawing.contains("class='letter'") == (which is :base)
+    dyes: List<Str> = match which {
+      :floor | :back_riser | :front_riser => [night]
+      :back_brim | :front_brim => [indigo, ochre, orange]
+      :base => [indigo, cream]
+    }
+
+    expect dyes.all(dye => drawing.contains(dye))
+  }
 }

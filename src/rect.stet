@@ -18,6 +18,10 @@ pub fn Rect.grown(self, margin: Int) -> Rect {
   }
 }
 
+pub fn Rect.corners(self) -> List<(Int, Int)> {
+  [(@left, @top), (@right, @top), (@right, @bottom), (@left, @bottom)]
+}
+
 pub fn Rect.overlaps(self, other: Rect) -> Bool {
   @left < other.right and other.left < @right and @top < other.bottom and other.top < @bottom
 }
