@@ -35,6 +35,7 @@ fn drawings(design: Design) -> List<(Text, Text)> {
     ("1-face.svg", sheets.face(design)),
     ("2-sky.svg", sheets.sky(design)),
     ("3-probe.svg", sheets.probe(design)),
+    ("4-stand.svg", sheets.the_stand(design)),
     ("preview.svg", preview.stages(design)),
     ("opening.svg", preview.animation(design)),
   ]
@@ -105,7 +106,7 @@ fn main() -> u8 {
   Console.print("{message.spell(words)}")
   Console.print("The box is {shape.width / 10} x {shape.height / 10} x {shape.depth / 10} mm.")
   Console.print(
-    "Print the three sheets in {options.out?.text() else "box"} on {options.paper.title} card at 100%."
+    "Print the four sheets in {options.out?.text() else "box"} on {options.paper.title} card at 100%."
   )
   Console.print("To see it first, open preview.svg or opening.svg.")
   0

@@ -4,7 +4,11 @@ import server/scenarios {
 }
 import system { FakeDisk }
 
-const names: List<Text> = ["1-face.svg", "2-sky.svg", "3-probe.svg", "preview.svg", "opening.svg"]
+const names: List<Text> = [
+  "1-face.svg", "2-sky.svg", "3-probe.svg", "4-stand.svg", "preview.svg", "opening.svg",
+]
+
+fn older_names() -> List<Text> { names.filter(name => name != "4-stand.svg") }
 
 fn with_tool(scene: fn()) {
   scenarios.run(main, autostart: false, files: [("taken", "a file")], scene)
@@ -14,20 +18,20 @@ fn refusal(problem: Str) -> CommandResult {
   CommandResult { exit_code: 1, stderr: "last-message: {problem}\n" }
 }
 
-test "it writes three sheets and two pictures, and the same ones each time" with scenarios {
+test "it writes four sheets and two pictures, and the same ones each time" with scenarios {
   with_tool(() => {
     expect run_command("good night earth") == CommandResult {
       stdout: """
         GOOD NIGHT EARTH
         The box is 232 x 186 x 35 mm.
-        Print the three sheets in box on A4 card at 100%.
+        Print the four sheets in box on A4 card at 100%.
         To see it first, open preview.svg or opening.svg.
 
         """,
     }
 
     expect run_command("'Good night Earth' --out a/b").exit_code == 0
-    for name in ["1-face.svg", "2-sky.svg", "3-probe.svg"] {
+    for name in ["1-face.svg", "2-sky.svg", "3-probe.svg", "4-stand.svg"] {
       expect read_file("box/{name}") is some(sheet) and sheet.contains(`width="297mm"`)
       expect read_file("a/b/{name}") == read_file("box/{name}")
     }
@@ -37,7 +41,7 @@ test "it writes three sheets and two pictures, and the same ones each time" with
   })
 }
 
-test "a run replaces its own five files, and a refused one changes none" with scenarios {
+test "a run replaces its own six files, and a refused one changes none" with scenarios {
   with_tool(() => {
     expect run_command("bye --out fresh").exit_code == 0
     expect run_command("good night earth --paper a3").exit_code == 0
@@ -48,6 +52,29 @@ test "a run replaces its own five files, and a refused one changes none" with sc
     expect read_file("box/mine.svg") == "my own drawing"
     for name in names {
       expect read_file("box/{name}") is some(drawing) and read_file("fresh/{name}") == drawing
+    }
+  })
+}
+
+test "a run replaces an older box of five files with its six" with scenarios {
+  with_tool(() => {
+    for name in older_names() { write_file("box/{name}", "an older box") }
+    for command in ["Unforgettable", "Unforgettable --out new"] {
+      expect run_command(command).exit_code == 0
+    }
+
+    expect is_all_of("new")
+  })
+}
+
+test "every sheet counts four, and the first three point to the stand" with scenarios {
+  with_tool(() => {
+    expect run_command("bye").exit_code == 0
+    for i, name in names[..4] {
+      sheet = read_file("box/{name}") else panic("it was just written")
+      expect sheet.contains(">Sheet {i + 1} of 4: ") and not sheet.contains("three")
+      expect sheet.contains("stand is on sheet 4") == (i < 3)
+      expect sheet.contains("Make the stand, as sheet 4 says") == (i == 2)
     }
   })
 }
@@ -143,7 +170,8 @@ fn stand_ins(contents: Str) -> List<(Text, Text)> { names.map(name => (name, con
 // Drawing is too slow for the simulation above to try every fault, and this draws nothing.
 test "a failure or a power cut at any change leaves old files or new, and a rerun tidies up"
     with Fs, Disk, FileInfo, FileControl = FakeDisk.new() {
-  replace_together("box", stand_ins("old"))
+  old_names = each(names, older_names())
+  replace_together("box", stand_ins("old").filter(((name, _)) => old_names.has(name)))
   changes = each(0..=most_changes)
   if each(true, false) { Disk.power_loss_after = changes } else { Fs.failing_changes = [changes] }
   var has_finished = true

@@ -1,24 +1,26 @@
-// The three sheets to print, with their cuts, creases and glue marks.
+// The four sheets to print, with their cuts, creases and glue marks.
 import markup
 import ./art
+import ./cloth
 import ./fold { Fold, Panel, Shape }
 import ./layout { Design }
 import ./outline
 import ./paper { Paper }
 import ./plan
 import ./rect { Rect }
+import ./stand { Part }
 import ./svg
 
 const pencil = "#222222"
 const glue_color = "#ece7dc"
 
 pub fn face(design: Design) -> Text {
-  sheet(design, "1 of 3: the face", [piece(design, :left_tab, paper.margin, paper.margin)])
+  sheet(design, 1, "the face", [piece(design, :left_tab, paper.margin, paper.margin)])
 }
 
 pub fn sky(design: Design) -> Text {
   left = paper.margin + fold.tab_width
-  sheet(design, "2 of 3: the sky", [piece(design, :left_wall, left, paper.margin)])
+  sheet(design, 2, "the sky", [piece(design, :left_wall, left, paper.margin)])
 }
 
 pub fn probe(design: Design) -> Text {
@@ -26,7 +28,7 @@ pub fn probe(design: Design) -> Text {
   left = paper.margin + shape.depth + 100
   strut_end = left + width_from(shape, :wall_foot)
   probe_left = strut_end + 200
-  sheet(design, "3 of 3: the probe", [
+  sheet(design, 3, "the probe", [
     piece(design, :jacket, paper.margin, paper.margin),
     svg.text(left - 100, paper.margin + 40, 36, pencil, "F: the jacket"),
     piece(design, :wall_foot, left, 260),
@@ -41,8 +43,8 @@ pub fn probe(design: Design) -> Text {
 }
 
 const steps: List<Text> = [
-  "1. Print all three sheets on card at 100%, and check the 50 mm rule on each.",
-  "2. Score the creases, each marked by a tick. Cut out the five pieces, and every crossed window.",
+  "1. Print all four sheets on card at 100%, and check the 50 mm rule on each.",
+  "2. Score the creases, each marked by a tick. Cut out the box's five pieces, and every crossed window.",
   "3. Bend each crease both ways. Leave dash-dot creases as mountains, and dashed as valleys.",
   "4. Lay the sky flat. Glue only the backs of the strut's ends to marks C and D, with its E upright.",
   "5. Glue the probe to mark E, with its dish to the right.",
@@ -51,6 +53,7 @@ const steps: List<Text> = [
   "8. Lay the face on the sky, edge to edge, with A on A and B on B. Your message shows.",
   "9. When it's dry, ease the left and right edges together until the box stands square.",
   "The first time, reach in and lift the strut, so that it pops forward like a step.",
+  "10. Make the stand, as sheet 4 says. It holds the open box square on a shelf.",
 ]
 
 fn instructions() -> Html {
@@ -97,10 +100,81 @@ fn from_above(shape: Shape) -> Html {
   Html.join(parts)
 }
 
-fn sheet(design: Design, name: Str, content: [Html]) -> Text {
+// A deep box's stand takes most of the sheet's height, and a shallow one's most of its width.
+// Either leaves room for five lines below it, and for the diagram beside its base.
+pub fn the_stand(design: Design) -> Text {
+  shape = design.plan.shape
+  right = paper.margin + stand.length(shape)
+  var parts: List<Html> = [stand_piece(design, paper.margin, paper.margin)], top = paper.margin
+  for part in Part.all {
+    label: Str = if part is :base | :floor { part.name } else { part.letter }
+    top += stand.width_of(shape, part)
+    if not label.is_empty() {
+      parts.push(svg.text(right + 40, top - 27, 36, pencil, label))
+    }
+  }
+
+  for i, step in stand_steps {
+    parts.push(svg.text(paper.margin, top + 62 + 49 * i, 36, pencil, step))
+  }
+
+  parts.push(svg.moved(right + 130, paper.margin + 250, on_its_stand(shape)))
+  sheet(design, 4, "the stand", parts)
+}
+
+const stand_steps: List<Text> = [
+  "1. Make the box first, as sheet 3 says. Then score the stand's five creases, each marked by a tick, and cut it out in one piece.",
+  "2. Bend each crease both ways. Leave dash-dot creases as mountains, and dashed as valleys.",
+  "3. Fold the base right under, words outward. Glue the back of G, the orange brim next to it, to the back of the base.",
+  "4. Glue the back of H, the other brim, to the back of the base, exactly flush with its free edge. The floor rises like a step.",
+  "5. When it's dry, lower the open box over the step, until it rests on both brims. To post it, lift the box off and fold the step flat.",
+]
+
+// The stand and the bottom of the box, seen from the right, with the foot of the step at the
+// origin. It's drawn for a box of the least depth, and a little smaller than life.
+fn on_its_stand(shape: Shape) -> Html {
+  model = Shape { ..shape, depth: fold.min_depth }
+  var parts = List<Html>()
+  for part in Part.all {
+    stance = stand.stance(model, part)
+    layer = if part is :base { 8 } else { 0 }
+    ends = [0, stand.width_of(model, part)].map(along => {
+      deep = stance.deep + stance.heading.deep * along
+      high = stance.high + stance.heading.high * along
+      (deep * 9 / 10, layer - high * 9 / 10)
+    })
+
+    is_glued = not part.letter.is_empty()
+    parts.push(svg.stroke("M{svg.points(ends)}", pencil, if is_glued { 11.0 } else { 3.0 }))
+    if is_glued {
+      x = (ends[0].0 + ends[1].0) / 2
+      parts.push(svg.text(x + 10 * x.sign(), -18, 36, pencil, part.letter, :middle))
+    }
+  }
+
+  floor = stand.width_of(model, :floor) * 9 / 10
+  for (x, name) in [(-12, "face"), (floor + 12, "sky")] {
+    parts.push(svg.stroke("M{x} -8 V-190", cloth.orange, 5.0))
+    parts.push(svg.text(x, -208, 36, pencil, name, :middle))
+  }
+
+  for (y, size, label) in [
+    (-86, 36, "floor"),
+    (46, 36, "base"),
+    (96, 30, "in place, seen from the right"),
+  ] {
+    parts.push(svg.text(floor / 2, y, size, pencil, label, :middle))
+  }
+
+  Html.join(parts)
+}
+
+fn sheet(design: Design, number: Int, subject: Str, content: [Html]) -> Text {
+  name = "{number} of 4: {subject}"
   baseline = design.paper.height - paper.margin - 10
   right = design.paper.width - paper.margin - 10
-  caption = "Sheet {name}. Print on {design.paper.title} card at 100%."
+  var caption = "Sheet {name}. Print on {design.paper.title} card at 100%."
+  if number < 4 { caption += " The box's stand is on sheet 4." }
   footer = [
     svg.text(paper.margin, baseline, 30, pencil, caption),
     svg.stroke("M{right - 500} {baseline - 20} v20 h500 v-20", pencil, 2.0),
@@ -145,13 +219,42 @@ fn piece(design: Design, first: Panel, left: Int, top: Int) -> Html {
       """)
     x += shape.width_of(panel)
     if fold.crease_after(panel) is some((kind, _)) {
-      creases.push(crease(kind, x, shape.height_of(panel)))
+      height = shape.height_of(panel)
+      creases.push(crease(kind, (x, 0), (x, height), "M{x} {height + 6} v24"))
     }
   }
 
+  cut_out(left, top, printed + creases, outline.corners(shape, panels))
+}
+
+// The stand's parts run down the sheet, as they're too long to stand side by side.
+fn stand_piece(design: Design, left: Int, top: Int) -> Html {
+  // It keeps the other pieces' margins, and leaves 24 mm more below it and 47 mm beside it.
+  proved require left >= 70 and top >= 70
+  proved require left + stand.length(design.plan.shape) <= design.paper.width - 540
+  proved require top + Part.all.sum(part => stand.width_of(design.plan.shape, part))
+    <= design.paper.height - 410
+
+  shape = design.plan.shape
+  length = stand.length(shape)
+  var printed = List<Html>(), creases = List<Html>(), y = 0
+  for part in Part.all {
+    printed.push("""
+      <g id="{part.name}" transform="translate(0 {y})">{art.stand_part(design, part)}</g>
+      """)
+    y += stand.width_of(shape, part)
+    if stand.crease_after(part) is some((kind, _)) {
+      creases.push(crease(kind, (0, y), (length, y), "M{length + 6} {y} h24"))
+    }
+  }
+
+  cut_out(left, top, printed + creases, Rect.at(0, 0, length, y).corners())
+}
+
+fn cut_out(left: Int, top: Int, content: [Html], corners: [(Int, Int)]) -> Html {
   """
-    <g class="piece" transform="translate({left} {top})">{printed}{creases}
-    <polygon class="cut" points="{svg.points(outline.corners(shape, panels))}" fill="none" stroke="{pencil}" stroke-width="2"/></g>
+    <g class="piece" transform="translate({left} {top})">{content}
+    <polygon class="cut" points="{svg.points(corners)}" fill="none" stroke="{pencil}" stroke-width="2"/></g>
     """
 }
 
@@ -195,16 +298,16 @@ fn glue_patch(shape: Shape, tab: Panel, corners: [(Int, Int)]) -> Html {
     """
 }
 
-// The line is faint, as it stays on the finished box. The tick below it is cut away.
-fn crease(kind: Fold, x: Int, height: Int) -> Html {
+// The line is faint, as it stays on the finished box. The tick beyond its end is cut away.
+fn crease(kind: Fold, start: (Int, Int), end: (Int, Int), tick: Str) -> Html {
   dashes = match kind {
     :mountain => "30 12 2 12"
     :valley => "16 14"
   }
 
   """
-    <line class="{kind.name}" x1="{x}" y1="0" x2="{x}" y2="{height}" stroke="#7f8cc0" stroke-width="2" stroke-dasharray="{dashes}"/>
-    {svg.stroke("M{x} {height + 6} v24", pencil, 2.0)}
+    <line class="{kind.name}" x1="{start.0}" y1="{start.1}" x2="{end.0}" y2="{end.1}" stroke="#7f8cc0" stroke-width="2" stroke-dasharray="{dashes}"/>
+    {svg.stroke(tick, pencil, 2.0)}
     """
 }
 

@@ -5,7 +5,7 @@ set -eu
 "$PROGRAM" good night earth > out
 grep -q '^GOOD NIGHT EARTH$' out
 "$PROGRAM" good night earth -o elsewhere/deep > out
-for name in 1-face 2-sky 3-probe; do cmp "box/$name.svg" "elsewhere/deep/$name.svg"; done
+for name in 1-face 2-sky 3-probe 4-stand; do cmp "box/$name.svg" "elsewhere/deep/$name.svg"; done
 
 # About as long a message as a command line can hold.
 code=0
