@@ -105,6 +105,8 @@ fn main() -> u8 {
   shape = design.plan.shape
   Console.print("{message.spell(words)}")
   Console.print("The box is {shape.width / 10} x {shape.height / 10} x {shape.depth / 10} mm.")
+  flat_width = shape.width + shape.depth
+  Console.print("Flat, with its stand, it is {flat_width / 10} x {shape.height / 10} mm.")
   Console.print(
     "Print the four sheets in {options.out?.text() else "box"} on {options.paper.title} card at 100%."
   )

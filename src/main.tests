@@ -24,6 +24,7 @@ test "it writes four sheets and two pictures, and the same ones each time" with 
       stdout: """
         GOOD NIGHT EARTH
         The box is 232 x 186 x 35 mm.
+        Flat, with its stand, it is 267 x 186 mm.
         Print the four sheets in box on A4 card at 100%.
         To see it first, open preview.svg or opening.svg.
 
@@ -38,6 +39,48 @@ test "it writes four sheets and two pictures, and the same ones each time" with 
 
     expect read_file("box/preview.svg") is some(stages) and stages.contains("Open, from above")
     expect read_file("box/opening.svg") is some(film) and film.contains("<animateTransform")
+  })
+}
+
+test "it gives the box's size, open and flat, on every paper" with scenarios {
+  (command, words, open, flat, place) = each(
+    ("Bye --paper letter", "BYE", "194 x 190 x 55", "249 x 190", "box on Letter"),
+    (
+      "'go dear the journey the' --paper letter",
+      "GO DEAR THE JOURNEY THE",
+      "219 x 190 x 30",
+      "249 x 190",
+      "box on Letter",
+    ),
+    (
+      "\"My battery is low and it's getting dark\" --paper a3 --out rover",
+      "MY BATTERY IS LOW AND IT'S GETTING DARK",
+      "342 x 272 x 48",
+      "390 x 272",
+      "rover on A3",
+    ),
+    ("♥ --paper tabloid", "♥", "315 x 254 x 86", "401 x 254", "box on Tabloid"),
+    ("Unforgettable -o old", "UNFORGETTABLE", "208 x 186 x 59", "267 x 186", "old on A4"),
+    (
+      "'Good luck in Australia, Sam'",
+      "GOOD LUCK IN AUSTRALIA, SAM",
+      "230 x 186 x 37",
+      "267 x 186",
+      "box on A4",
+    ),
+  )
+
+  with_tool(() => {
+    expect run_command(command) == CommandResult {
+      stdout: """
+        {words}
+        The box is {open} mm.
+        Flat, with its stand, it is {flat} mm.
+        Print the four sheets in {place} card at 100%.
+        To see it first, open preview.svg or opening.svg.
+
+        """,
+    }
   })
 }
 
@@ -88,7 +131,8 @@ test "a message that can't be made is refused with a reason, and nothing is writ
       == refusal("there's no letter for \"<\". Use A to Z, 0 to 9 and . , ' - : ! ? & ♥")
 
     too_long = "the message doesn't fit on A4 with windows that can be cut by hand"
-    expect run_command("incomprehensibly") == refusal("{too_long}. Shorten it, or use --paper a3")
+    expect run_command(each("incomprehensibly", "Congratulations"))
+      == refusal("{too_long}. Shorten it, or use --paper a3")
     expect run_command("bye ".repeat(40)) == refusal("{too_long}. Use fewer or shorter words")
     expect read_file("box/1-face.svg") is none
   })
