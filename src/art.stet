@@ -273,21 +273,22 @@ fn starry_floor(edit rng: Rng, area: Rect) -> Html {
   Html.join(parts)
 }
 
-// A brim is the walls' border in small: a row of medallions on crackled orange.
+// A brim is the walls' border in small: a row of medallions on crackled orange. Its edges are dark,
+// so that the creases' dashes show.
 fn hem(edit rng: Rng, area: Rect) -> Html {
-  band = Rect { ..area, top: 12, bottom: area.bottom - 12 }
+  band = Rect { ..area, top: 10, bottom: area.bottom - 10 }
   var parts: List<Html> = [
-    svg.fill(area, ochre),
+    svg.fill(area, indigo),
     svg.fill(band, orange),
     cloth.crackle(edit rng, area),
-    svg.stroke("M0 {band.top} H{area.right} M0 {band.bottom} H{area.right}", indigo, 4.0),
+    svg.stroke("M0 {band.top} H{area.right} M0 {band.bottom} H{area.right}", ochre, 8.0),
   ]
 
   count = area.width() / (2 * area.height())
   pitch = F64(area.width()) / F64(count)
   for i in 0..count {
     centre = Point { ..middle(area), x: pitch * (F64(i) + 0.5) }
-    parts.push(cloth.medallion(edit rng, nth_star(i), centre, 24.0))
+    parts.push(cloth.medallion(edit rng, nth_star(i), centre, 22.0))
   }
 
   beads = List.filled_by(count + 1, i => Point { ..middle(area), x: pitch * F64(i) })
@@ -296,7 +297,7 @@ fn hem(edit rng: Rng, area: Rect) -> Html {
 
 // These are for the person who gets the box, who never sees the sheets.
 const directions: List<Text> = [
-  "Open the box by easing its sides together. Pop up this step, stars on top,",
+  "Open the box by easing its sides together. Pop up this stand, stars on top,",
   "and set the box over it. Lift off and press flat to hear the probe again.",
 ]
 

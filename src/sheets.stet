@@ -107,10 +107,9 @@ pub fn the_stand(design: Design) -> Text {
   right = paper.margin + stand.length(shape)
   var parts: List<Html> = [stand_piece(design, paper.margin, paper.margin)], top = paper.margin
   for part in Part.all {
-    label: Str = if part is :base | :floor { part.name } else { part.letter }
     top += stand.width_of(shape, part)
-    if not label.is_empty() {
-      parts.push(svg.text(right + 40, top - 27, 36, pencil, label))
+    if not part.letter.is_empty() {
+      parts.push(svg.text(right + 40, top - 27, 36, pencil, part.letter))
     }
   }
 
@@ -118,14 +117,14 @@ pub fn the_stand(design: Design) -> Text {
     parts.push(svg.text(paper.margin, top + 62 + 49 * i, 36, pencil, step))
   }
 
-  parts.push(svg.moved(right + 130, paper.margin + 250, on_its_stand(shape)))
+  parts.push(svg.moved(right + 130, paper.margin + 260, on_its_stand(shape)))
   sheet(design, 4, "the stand", parts)
 }
 
 const stand_steps: List<Text> = [
   "1. Make the box first, as sheet 3 says. Then score the stand's five creases, each marked by a tick, and cut it out in one piece.",
   "2. Bend each crease both ways. Leave dash-dot creases as mountains, and dashed as valleys.",
-  "3. Fold the base right under, words outward. Glue the back of G, the orange brim next to it, to the back of the base.",
+  "3. Fold the base, which has the words, right under. Glue the back of G, the orange brim next to it, to the back of the base.",
   "4. Glue the back of H, the other brim, to the back of the base, exactly flush with its free edge. The floor rises like a step.",
   "5. When it's dry, lower the open box over the step, until it rests on both brims. To post it, lift the box off and fold the step flat.",
 ]
@@ -248,7 +247,9 @@ fn stand_piece(design: Design, left: Int, top: Int) -> Html {
     }
   }
 
-  cut_out(left, top, printed + creases, Rect.at(0, 0, length, y).corners())
+  // Without a dark ground, the paper shows between two parts as a hairline, which hides the dashes.
+  whole = Rect.at(0, 0, length, y)
+  cut_out(left, top, [svg.fill(whole, cloth.night)] + printed + creases, whole.corners())
 }
 
 fn cut_out(left: Int, top: Int, content: [Html], corners: [(Int, Int)]) -> Html {
