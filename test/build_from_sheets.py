@@ -181,14 +181,14 @@ def check_true_size(root, width, height):
     assert re.fullmatch(r"M\d+ \d+ v(\d+) h500 v-\1", rule.get("d")), "the rule isn't 50 mm long"
 
 
-def read_sheet(path, paper):
+def read_sheet(path, paper, kind=Piece):
     root = ElementTree.parse(path).getroot()
     width, height = messages.PAPERS[paper]
     assert (root.get("width"), root.get("height")) == (f"{width}mm", f"{height}mm")
     page = tuple(numbers(root.get("viewBox")))
     assert page == (0, 0, round(width * 10), round(height * 10))
     check_true_size(root, width, height)
-    found = [(Piece(group), x, y) for group, x, y in of_class(root, "piece")]
+    found = [(kind(group), x, y) for group, x, y in of_class(root, "piece")]
     boxes = [moved(piece.box, x, y) for piece, x, y in found]
     assert all(margin(page, box) >= 70 for box in boxes), "a piece is in the printer's margin"
     assert all(gap(a, b) >= 30 for a, b in itertools.combinations(boxes, 2)), "two pieces touch"
