@@ -37,7 +37,8 @@ test "it writes four sheets and two pictures, and the same ones each time" with 
       expect read_file("a/b/{name}") == read_file("box/{name}")
     }
 
-    expect read_file("box/preview.svg") is some(stages) and stages.contains("Open, from above")
+    expect read_file("box/preview.svg") is some(stages)
+      and stages.contains("Open, from above, on its stand")
     expect read_file("box/opening.svg") is some(film) and film.contains("<animateTransform")
   })
 }

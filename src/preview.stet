@@ -6,6 +6,7 @@ import ./layout { Design }
 import ./outline
 import ./plan
 import ./rect { Rect }
+import ./stand { Part }
 import ./svg
 
 const wall_color = "#efe6d4"
@@ -33,10 +34,13 @@ pub proof fn panels_are_painted_in_order(i: Size, j: Size, panel: Panel) {
   claim far_to_near.has(panel) or panel is :left_tab | :right_tab | :jacket
 }
 
-// The sky's offset, and how far to the right and above the eye is, in radians.
-data View { offset: Int, yaw: F64 = 0.0, pitch: F64 = 0.0 }
+// What can be seen of the stand from above. The box hides the rest.
+const stand_far_to_near: List<Part> = [:floor, :front_riser, :front_brim]
 
-// Five moments of the opening, seen straight on, and then the open box from above.
+// The sky's offset, and how far to the right and above the eye is, in radians.
+data View { offset: Int, yaw: F64 = 0.0, pitch: F64 = 0.0, has_stand: Bool = false }
+
+// Five moments of the opening, seen straight on, and then the open box on its stand, from above.
 pub fn stages(design: Design) -> Text {
   shape = design.plan.shape
   var frames: List<(View, Text)> = [(View { offset: shape.depth }, "Flat: {design.text()}")]
@@ -45,13 +49,16 @@ pub fn stages(design: Design) -> Text {
   }
 
   frames.push((View { offset: 0 }, "Open"))
-  frames.push((View { offset: 0, yaw: 0.09, pitch: 0.5 }, "Open, from above"))
+  frames.push(
+    (View { offset: 0, yaw: 0.09, pitch: 0.5, has_stand: true }, "Open, from above, on its stand")
+  )
 
   (width, height) = (shape.width + shape.depth + border, shape.height + 3 * border)
   page = Rect.at(0, 0, 3 * width + border, 2 * height + border)
-  var parts: List<Html> = [svg.fill(page, wall_color), panels(design)]
+  var parts: List<Html> = [svg.fill(page, wall_color), panels(design, stand_far_to_near)]
   for i, (view, caption) in frames {
-    label = svg.text(0, shape.height + 210, 100, caption_color, caption)
+    baseline = shape.height + (if view.has_stand { 260 } else { 210 })  // This clears the brim.
+    label = svg.text(0, baseline, 100, caption_color, caption)
     parts.push(
       svg.moved(border + i % 3 * width, border + i / 3 * height, "{box(shape, view)}{label}")
     )
@@ -104,7 +111,11 @@ pub fn animation(design: Design) -> Text {
     moving.push(svg.moved(stance.start.across, top_of(shape, panel), drawn))
   }
 
-  parts = [svg.fill(page, wall_color), panels(design), svg.moved(border, border, Html.join(moving))]
+  parts = [
+    svg.fill(page, wall_color),
+    panels(design, []),
+    svg.moved(border, border, Html.join(moving)),
+  ]
   svg.picture(design.text(), page.width(), page.height(), parts)
 }
 
@@ -125,8 +136,8 @@ fn sliding(distance: Int, content: Html) -> Html {
   "<g transform='scale({distance} 1)'><g transform='translate(1 0)'>{motion}{shrunk}</g></g>"
 }
 
-// Defines each panel as it is once it's been cut out.
-fn panels(design: Design) -> Html {
+// Defines each panel as it is once it's been cut out, and these parts of the stand.
+fn panels(design: Design, stand_parts: [Part]) -> Html {
   var defined = List<Html>()
   for panel in far_to_near {
     printed = art.panel(design, panel)
@@ -137,6 +148,10 @@ fn panels(design: Design) -> Html {
     }
 
     defined.push("<g id='panel{Int(panel)}'>{cut}</g>")
+  }
+
+  for part in stand_parts {
+    defined.push("<g id='stand{Int(part)}'>{art.stand_part(design, part)}</g>")
   }
 
   "<defs>{defined}</defs>"
@@ -158,8 +173,13 @@ fn View.project(self, shape: Shape, across: Int, deep: Int) -> (F64, F64) {
   (x * @yaw.cos() + z * @yaw.sin(), (x * @yaw.sin() - z * @yaw.cos()) * @pitch.sin())
 }
 
+// Leaves room above the face for what's behind it.
+fn View.headroom(self, shape: Shape) -> F64 { F64(shape.depth - border) * @pitch.sin() }
+
+fn matrix(numbers: [F64]) -> Text { numbers.map(number => "{number.round_to(5)}").join(" ") }
+
 fn box(shape: Shape, view: View) -> Html {
-  headroom = F64(shape.depth - border) * view.pitch.sin()
+  headroom = view.headroom(shape)
   var placed = List<Html>()
   for panel in far_to_near {
     stance = shape.stance(panel)
@@ -168,8 +188,29 @@ fn box(shape: Shape, view: View) -> Html {
     if run < 0.001 { continue }  // It's seen edge on.
     upright = view.pitch.cos()
     numbers = [run, fall, 0.0, upright, x, y + F64(top_of(shape, panel)) * upright + headroom]
-    matrix = numbers.map(number => "{number.round_to(5)}").join(" ")
-    placed.push("<use href='#panel{Int(panel)}' transform='matrix({matrix})'/>")
+    placed.push("<use href='#panel{Int(panel)}' transform='matrix({matrix(numbers)})'/>")
+
+    // The stand hides the foot of the sky and the left wall, and is behind or below all the rest.
+    if view.has_stand and panel is :left_wall { placed.push(stand_in_place(shape, view)) }
+  }
+
+  Html.join(placed)
+}
+
+// The floor is in the middle of the box, and the brims are level with its bottom edge.
+fn stand_in_place(shape: Shape, view: View) -> Html {
+  left = (shape.width - stand.length(shape)) / 2
+  front = (shape.depth - stand.width_of(shape, :floor)) / 2
+  upright = view.pitch.cos()
+  (run, fall) = view.project(shape, 1, 0)
+  var placed = List<Html>()
+  for part in stand_far_to_near {
+    stance = stand.stance(shape, part)
+    (x, y) = view.project(shape, left, front + stance.deep)
+    (drift, drop) = view.project(shape, 0, stance.heading.deep)
+    down = y + F64(shape.height - stance.high) * upright + view.headroom(shape)
+    numbers = [run, fall, drift, drop - F64(stance.heading.high) * upright, x, down]
+    placed.push("<use href='#stand{Int(part)}' transform='matrix({matrix(numbers)})'/>")
   }
 
   Html.join(placed)

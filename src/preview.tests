@@ -11,7 +11,7 @@ test "the stages show the message being lost from its end" {
     "Opening: GOOD N",
     "Opening: G",
     "Open",
-    "Open, from above",
+    "Open, from above, on its stand",
   ]
 }
 
@@ -31,4 +31,11 @@ test "a message of one or two letters has six different pictures too" {
   frames = picture.split_text("<g transform='translate(").list().last_items(6)
   drawn = frames.map(frame => copy (frame.cut('>').1 else "").cut_text("</text>").0)
   expect Set.of(drawn).size == 6
+}
+
+test "only the last of the stages has the stand, and the animation has none" {
+  design = design_for("bye")
+  frames = stages(design).split_text("</text>").list()
+  expect frames[..6].map(frame => frame.count("href='#stand")) == [0, 0, 0, 0, 0, 3]
+  expect not animation(design).contains("stand")
 }

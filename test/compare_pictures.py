@@ -1,5 +1,5 @@
 #!/usr/bin/env python3
-"""Checks that preview.svg and opening.svg show the box that the three sheets make.
+"""Checks that preview.svg and opening.svg show the box that the sheets make.
 
 Each picture has to use the sheets' own art and windows, put every panel where the folded sheets put
 it, and paint nearer panels over further ones. A matrix is SVG's (a, b, c, d, e, f).
@@ -12,6 +12,7 @@ import xml.etree.ElementTree as ElementTree
 
 import messages
 from build_from_sheets import CASES, Box, bounds, gap, margin, moved, numbers, pairs
+from stand_from_sheets import FLOOR, FRONT_BRIM, FRONT_RISER, read_stand
 
 IDENTITY = (1, 0, 0, 1, 0, 0)
 
@@ -78,7 +79,11 @@ def panels_of(built):
     }
 
 
-def check_art(root, built):
+def parts_of(stand):
+    return {group.get("id"): i for i, group in enumerate(stand.parts)}
+
+
+def check_art(root, built, stand):
     """Checks that each panel is drawn as on its sheet. Returns the sheets' name for each id."""
     names, panels = {}, panels_of(built)
     for art in root.find("{*}defs"):
@@ -92,6 +97,11 @@ def check_art(root, built):
 
         names[name] = panel = art[0].get("id").removesuffix("-edge")
         assert is_pierced == (panel == "face")
+        if panel in parts_of(stand):
+            on_sheet = stand.parts[parts_of(stand)[panel]]
+            assert list(map(ElementTree.tostring, art)) == list(map(ElementTree.tostring, on_sheet)), panel
+            continue
+
         piece, i = panels[panel]
         on_sheet = piece.group.findall("{*}g")[i][:2]  # Glue marks and cuts come after these.
         assert list(map(ElementTree.tostring, art)) == list(map(ElementTree.tostring, on_sheet)), panel
@@ -99,12 +109,36 @@ def check_art(root, built):
     return names
 
 
-def check_view(built, drawn):
+def check_stand(built, stand, drawn, eye, rise):
+    """The stand is in the middle of the open box, under its bottom edge. Returns its corners in the picture."""
+    order, matrices = [name for name, _ in drawn], dict(drawn)
+    shown = [name for name in order if name in parts_of(stand)]
+    assert [parts_of(stand)[name] for name in shown] == [FLOOR, FRONT_RISER, FRONT_BRIM]
+    assert order[:5] == ["sky", "left_wall", *shown], "the stand is painted out of turn"
+
+    stand.raise_to(math.pi / 2)
+    depth, height = built.rear.edges[1], built.rear.box[3]
+    left = (built.rear.box[2] - depth - stand.length) // 2
+    front = (depth - stand.widths[FLOOR]) // 2 - stand.points[FRONT_BRIM].real
+    corners = []
+    for name in shown:
+        i = parts_of(stand)[name]
+        for x, (y, section) in itertools.product([0, stand.length], zip([0, stand.widths[i]], stand.points[i:])):
+            point = complex(left + x, front + section.real) * eye
+            expected = apply(matrices["face"], 0, height - section.imag) + complex(point.real, -point.imag * rise)
+            assert abs(apply(matrices[name], x, y) - expected) < 0.2, f"{name} is out of place"
+            corners.append((expected.real, expected.imag))
+    return corners
+
+
+def check_view(built, stand, drawn):
     """Finds the angle and the eye that a picture claims, from its face and its sky, and checks the rest.
 
-    Returns the angle in degrees, whether it's seen straight on, and the picture's bounds.
+    Returns the angle in degrees, whether it's seen straight on, and the picture's bounds. The stand has
+    to be in a picture from above, and in no other.
     """
-    order, matrices, panels = [name for name, _ in drawn], dict(drawn), panels_of(built)
+    matrices, panels = dict(drawn), panels_of(built)
+    order = [name for name, _ in drawn if name in panels]
     face = matrices["face"]
     rise = math.sqrt(1 - face[3] ** 2)
     eye = cmath.rect(1, -math.atan2(face[1] / rise, face[0]) if rise else 0)
@@ -117,7 +151,8 @@ def check_view(built, drawn):
         return [(point - built.front.points[1]) * eye for point in piece.points[i : i + 2]]
 
     built.open_to(angle)
-    corners = []
+    assert rise or len(order) == len(drawn), "the stand is under a box that's being opened"
+    corners = check_stand(built, stand, drawn, eye, rise) if rise else []
     for name, (piece, i) in panels.items():
         start, end = ends(name)
         if name not in matrices:
@@ -150,13 +185,13 @@ def heard(built, degrees):
     return " ".join("".join(word) for word in words).strip()
 
 
-def read_picture(name, built):
+def read_picture(name, built, stand):
     root = ElementTree.parse(f"box/{name}.svg").getroot()
     assert [tag(child) for child in root[:3]] == ["title", "rect", "defs"]
-    names = check_art(root, built)
+    names = check_art(root, built, stand)
 
     def view(frame, seconds=0):
-        degrees, is_straight_on, box = check_view(built, [(names[id], m) for id, m in painted(frame, seconds)])
+        degrees, is_straight_on, box = check_view(built, stand, [(names[id], m) for id, m in painted(frame, seconds)])
         assert margin(numbers(root.get("viewBox")), box) >= 0, "the box runs off the picture"
         return degrees, is_straight_on, box
 
@@ -164,8 +199,8 @@ def read_picture(name, built):
 
 
 def check(text, paper):
-    built = Box(text, paper)
-    frames, view = read_picture("preview", built)
+    built, stand = Box(text, paper), read_stand(paper)
+    frames, view = read_picture("preview", built, stand)
     angles, straight, boxes = zip(*map(view, frames))
     assert straight == (True,) * 5 + (False,)
     assert all(b - a > 1 for a, b in itertools.pairwise(angles[:5])), "a picture is no further open than the last"
@@ -173,9 +208,9 @@ def check(text, paper):
     assert all(gap(a, b) > 0 for a, b in itertools.combinations(boxes, 2)), "two pictures overlap"
     opening = [f"Opening: {heard(built, degrees)}" for degrees in angles[1:4]]
     captions = [frame.find("{*}text").text for frame in frames]
-    assert captions == [f"Flat: {text}", *opening, "Open", "Open, from above"], captions
+    assert captions == [f"Flat: {text}", *opening, "Open", "Open, from above, on its stand"], captions
 
-    (film,), view = read_picture("opening", built)
+    (film,), view = read_picture("opening", built, stand)
     angles, straight, _ = zip(*(view(film, quarters / 4) for quarters in range(65)))
     angles = [round(degrees, 1) for degrees in angles]
     opened = angles.index(90)
