@@ -1,5 +1,5 @@
 #!/usr/bin/env python3
-"""Has Chromium print the sheets and paint all five files, and looks at the pixels.
+"""Has Chromium print the sheets and paint all six files, and looks at the pixels.
 
 The other scripts trust their own reading of the SVG. This sees what they can't: the size of text,
 and a letter that's clipped, faded or painted over. A pixel is a tenth of a millimetre.
@@ -18,13 +18,17 @@ import xml.etree.ElementTree as ElementTree
 
 import letters
 import messages
-from build_from_sheets import Box, contrast, descendants, moved, numbers
+from build_from_sheets import Box, contrast, descendants, moved, numbers, of_class
+from stand_from_sheets import read_stand
 
 BROWSER = shutil.which("chromium") or shutil.which("chromium-browser") or shutil.which("google-chrome")
-SHEETS = ["1-face", "2-sky", "3-probe"]
+SHEETS = ["1-face", "2-sky", "3-probe", "4-stand"]
 
 # The first has the deepest box on the narrowest paper, which pushes the instructions furthest right.
 CASES = [("X", "letter"), ("GOOD NIGHT EARTH", "a4"), ("¡ADIÓS, ÇA & ♥!", "a3"), ("INCOMPREHENSIBLY SO", "tabloid")]
+
+# The tallest stand and the longest, which leave the least room for the rest of their sheet.
+CROWDED = [("BYE", "a4"), ("GO DEAR THE JOURNEY THE", "letter")]
 
 PAINTER = """
 onload = () => {
@@ -136,6 +140,20 @@ def check_windows(built):
         assert max(map(abs, map(operator.sub, on_sheet, in_picture))) < 64, "a picture differs from the sheet"
 
 
+def check_beside_stand(paper):
+    """Nothing runs into the stand from below or beside its base, or down into the sheet's caption."""
+    stand, (width, height) = read_stand(paper), (round(10 * mm) for mm in messages.PAPERS[paper])
+    ((_, x, y),) = of_class(ElementTree.parse("box/4-stand.svg").getroot(), "piece")
+    _, top, right, bottom = moved(stand.box, x, y)
+    strips = [
+        (0, bottom + 2, width, bottom + 25),
+        (right + 2, 0, right + 35, top + stand.widths[0] - 2),
+        (0, height - 128, width, height - 108),
+    ]
+    (found,) = paint([(source("4-stand"), strips)])
+    assert all(set(pixels) == {255} for pixels in found), "the stand's sheet is crowded"
+
+
 if BROWSER is None:
     pathlib.Path(os.environ["SKIP_FILE"]).write_text("Chromium isn't installed")
     sys.exit()
@@ -146,3 +164,9 @@ for text, paper in CASES:
     check_printing(paper)
     check_margins(paper)
     check_windows(built)
+
+for text, paper in CROWDED:
+    print(text, paper)
+    assert messages.run(text, paper)
+    check_margins(paper)
+    check_beside_stand(paper)
