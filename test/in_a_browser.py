@@ -1,5 +1,5 @@
 #!/usr/bin/env python3
-"""Has Chromium print the sheets and paint all six files, and looks at the pixels.
+"""Has Chromium print the box's three sheets and paint them and the two pictures, and looks at the pixels.
 
 The other scripts trust their own reading of the SVG. This sees what they can't: the size of text,
 and a letter that's clipped, faded or painted over. A pixel is a tenth of a millimetre.
@@ -18,17 +18,13 @@ import xml.etree.ElementTree as ElementTree
 
 import letters
 import messages
-from build_from_sheets import Box, contrast, descendants, moved, numbers, of_class
-from stand_from_sheets import read_stand
+from build_from_sheets import Box, contrast, descendants, moved, numbers
 
 BROWSER = shutil.which("chromium") or shutil.which("chromium-browser") or shutil.which("google-chrome")
-SHEETS = ["1-face", "2-sky", "3-probe", "4-stand"]
+SHEETS = ["1-face", "2-sky", "3-probe"]
 
 # The first has the deepest box on the narrowest paper, which pushes the instructions furthest right.
 CASES = [("X", "letter"), ("GOOD NIGHT EARTH", "a4"), ("¡ADIÓS, ÇA & ♥!", "a3"), ("INCOMPREHENSIBLY SO", "tabloid")]
-
-# The tallest stand and the longest, which leave the least room for the rest of their sheet.
-CROWDED = [("BYE", "a4"), ("GO DEAR THE JOURNEY THE", "letter")]
 
 PAINTER = """
 onload = () => {
@@ -80,8 +76,8 @@ def colors_in(pixels):
     return [pixels[i : i + 3].hex() for i in range(0, len(pixels), 4)]
 
 
-def check_printing(paper):
-    for name in SHEETS:
+def check_printing(paper, sheets=SHEETS):
+    for name in sheets:
         browse(f"box/{name}.svg", "--no-pdf-header-footer", "--print-to-pdf=sheet.pdf")
         pages = re.findall(r"/MediaBox \[0 0 ([^]]*)]", pathlib.Path("sheet.pdf").read_text("latin-1"))
         assert len(pages) == 1, f"{name} prints on {len(pages)} pages"
@@ -89,11 +85,11 @@ def check_printing(paper):
         assert all(abs(points * 25.4 / 72 - mm) < 0.3 for points, mm in zip(numbers(pages[0]), messages.PAPERS[paper]))
 
 
-def check_margins(paper):
+def check_margins(paper, sheets=SHEETS):
     width, height = (round(10 * mm) for mm in messages.PAPERS[paper])
     clear = 69  # A cut line is 0.2 mm wide, and its middle may be 7 mm from the edge.
     strips = [(0, 0, width, clear), (0, 0, clear, height), (width - clear, 0, width, height), (0, height - clear, width, height)]
-    for name, found in zip(SHEETS, paint([(source(name), strips) for name in SHEETS])):
+    for name, found in zip(sheets, paint([(source(name), strips) for name in sheets])):
         assert all(set(pixels) == {255} for pixels in found), f"{name} has ink in the printer's margin"
 
 
@@ -140,33 +136,14 @@ def check_windows(built):
         assert max(map(abs, map(operator.sub, on_sheet, in_picture))) < 64, "a picture differs from the sheet"
 
 
-def check_beside_stand(paper):
-    """Nothing runs into the stand from below or beside its base, or down into the sheet's caption."""
-    stand, (width, height) = read_stand(paper), (round(10 * mm) for mm in messages.PAPERS[paper])
-    ((_, x, y),) = of_class(ElementTree.parse("box/4-stand.svg").getroot(), "piece")
-    _, top, right, bottom = moved(stand.box, x, y)
-    strips = [
-        (0, bottom + 2, width, bottom + 25),
-        (right + 2, 0, right + 35, top + stand.widths[0] - 2),
-        (0, height - 128, width, height - 108),
-    ]
-    (found,) = paint([(source("4-stand"), strips)])
-    assert all(set(pixels) == {255} for pixels in found), "the stand's sheet is crowded"
-
-
 if BROWSER is None:
     pathlib.Path(os.environ["SKIP_FILE"]).write_text("Chromium isn't installed")
     sys.exit()
 
-for text, paper in CASES:
-    print(text, paper)
-    built = Box(text, paper)
-    check_printing(paper)
-    check_margins(paper)
-    check_windows(built)
-
-for text, paper in CROWDED:
-    print(text, paper)
-    assert messages.run(text, paper)
-    check_margins(paper)
-    check_beside_stand(paper)
+if __name__ == "__main__":
+    for text, paper in CASES:
+        print(text, paper)
+        built = Box(text, paper)
+        check_printing(paper)
+        check_margins(paper)
+        check_windows(built)
