@@ -286,17 +286,19 @@ proof fn a_diagonal_stops_the_lean(shape: Shape, made: Made, pose: Pose) {
   spec twist = sin.abs()
   prove cos <= fine
   prove fine <= cos + twist
+
+  // The floor has only 2.6 mm to twist in, so the angle is small and its cosine is nearly 1.
   prove (made.length - made.width) * twist <= 26 * fine
   prove 50 * twist <= fine
   prove 99 * (fine - cos) <= twist
-  prove 99 * made.width * (fine - cos) <= made.width * twist
   prove 7 * made.width * twist <= 2 * made.length * twist
   prove 10 * made.length * twist <= 261 * fine
   prove 99 * made.length * (fine - cos) <= made.length * twist
-  prove span > 0
   prove 100 * (shape.width * fine - made.length * cos) <= 2227 * fine
   prove 10 * made.width * (fine - cos) <= fine
   prove 10 * made.width * cos >= (10 * shape.depth - 261) * fine
+
+  // The lean is the play, scaled from the corners' span to the box's depth, and that's under 3 mm.
   prove shape.depth * play < 30 * span by { cases sin >= 0 }
   ratios_chain(pose.lean, pose.gap, play, span, shape.depth, fine)
 }
