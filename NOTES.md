@@ -1,7 +1,9 @@
 # Notes
 
 ## Open questions about the spec
-None.
+- Is a floor with a narrow gap round it enough? The stand needs about 1 mm of play on each side, so
+  from straight above a sliver of the shelf can show at the floor's two ends. The side walls also
+  hang two thicknesses of card above the shelf, since the box rests on its face and its sky.
 
 ## Rules that must always hold
 1. When the box is flat, I can read my whole message, each letter in a window of its own.

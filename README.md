@@ -3,23 +3,30 @@
 Give it a few words of farewell, and it writes the sheets for a shadow box that folds flat, printed
 like wax cloth. While the box is flat, your words run down the radio rings that spread from a little
 paper probe. Ease it open, and the probe drifts off, the letters slip away from the last to the
-first, and stars take their places.
+first, and stars take their places. A stand holds it square on a shelf.
 
     stet release -o out/last-message
     out/last-message good night earth
     out/last-message "My battery is low and it's getting dark" --paper a3 --out rover
 
-It writes five files to the folder `box`, or to the one that `--out` names:
+It writes six files to the folder `box`, or to the one that `--out` names:
 
 | File | What it is |
 |-|-|
 | 1-face.svg | The face with its windows, one wall and two tabs |
 | 2-sky.svg | The back with its letters and stars, and the other wall |
 | 3-probe.svg | The probe, the pop-up strut that it rides on, a jacket for one wall, and the instructions |
-| preview.svg | Six pictures of the box as it opens |
+| 4-stand.svg | The stand, with its own instructions and diagram |
+| preview.svg | Six pictures of the box as it opens, the last on its stand |
 | opening.svg | The box opening and shutting, for a browser |
 
-Print the three sheets on one side of ordinary card, at 100%. You'll need a knife, a ruler and glue.
+Print the four sheets on one side of ordinary card, 0.2 to 0.4 mm thick, at 100%. You'll need a knife,
+a ruler and glue. A run prints the flat box's size, to help in choosing an envelope.
+
+The stand is a step 8 mm high, glued from one strip, which folds flat and goes in the same envelope.
+The person who gets it pops it up and lowers the open box over it, as the words on its underside say.
+The box rests on two cloth brims, and the top of the step is its starry floor. That floor keeps the box
+from leaning, and the box keeps the step from folding over.
 
 `--paper` is `a4` (the default), `letter`, `a3` or `tabloid`. A4 holds about 25 letters, Letter about
 22, and the larger two about 45. A message may use A to Z with the common accents, 0 to 9, and
@@ -39,7 +46,22 @@ the face and the walls, so they hold at every angle. Folding by real angles is t
 - In the flat box, the panels stack in an order that keeps every crease and glued joint, with nothing
   caught inside either. No two panels have to change places as the box shuts.
 
-It's also proved that each of the five pieces is placed at least 7 mm from its paper's edges
+**Proved** of the stand, for every box that a run can make (src/stand.stet). The card may be 0.2 to
+0.4 mm thick, and the step up to 0.5 mm off in its length, width and height. Panels are taken to be flat
+and stiff, the box to be made true, and its weight to keep it down on the brims.
+- With the floor inside it, however that's shifted or twisted, the box leans less than 3 mm either way.
+  So no part of any letter shows in any window, straight on. This counts on no friction and no
+  stiffness in a crease. It takes the box's inside to be no larger than its lines.
+- The square box goes straight down over the step, even if each wall's whole thickness is inside its
+  line, with tabs A and B inside that. At the very worst they just touch.
+- The stand stays below every window, and over 20 mm below the strut and the probe.
+- Between the face and the sky, the step can't tip far enough to bring its floor below 7 mm, and the
+  box can't slide off a brim.
+- Leaving thickness aside, its creases bend as they're marked, and no part passes through another. Both
+  brims lie on the base, so the face and the sky rest at one level. It folds to within the flat box's
+  outline.
+
+It's also proved that each of the six pieces is placed at least 7 mm from its paper's edges
 (src/sheets.stet), and that files are only written once a message has been read and a layout of that
 message has passed the check below (src/main.stet).
 
@@ -61,15 +83,17 @@ check has these properties, seen straight on (src/plan.stet):
 that messages of up to 20 letters, in words of up to 8, fit. So is turning what you typed into letters,
 that their ink stays in its rectangles, that the windows are in reading order, and that the probe shows
 in its porthole. It's tested that a kill, a power cut, a failing disk or a second run never leaves
-files of two boxes in one folder. Three scripts in test/ look at the files themselves:
+files of two boxes in one folder, even one that held an older box of five. Five scripts in test/ look at the files themselves:
 
 | Script | Messages | What it checks |
 |-|-|-|
 | build_from_sheets.py | 12 fixed, 48 generated | It measures the sheets, folds them through 361 angles and looks in. The ink has to match the pictures in test/letters.txt, stand out from the sky, and read down the rings with its spaces. It also checks the glue marks, the creases' dashes, the page size and the 50 mm rule. |
-| compare_pictures.py | 18 fixed, 24 generated | preview.svg and opening.svg have the sheets' art and windows, with each panel where the folded sheets put it. The preview's first five pictures open step by step, and the captions say what shows. |
-| in_a_browser.py | One for each paper | In Chromium, each sheet prints on one page of the right size, and no ink is in the 7 mm margin but half the width of a cut line. The letters and stars show as pixels, alike on the sheet and in both pictures. It's skipped if there's no Chromium. |
+| stand_from_sheets.py | 17 fixed, 24 generated | It measures the stand, folds it through 181 angles and sets the box on it. It finds the greatest lean by search, which is 2.9 mm, and looks for letters at that lean. The floor has to be night sky and the brims cloth, and the directions at least 3 mm tall and facing the shelf. |
+| compare_pictures.py | 18 fixed, 24 generated | preview.svg and opening.svg have the sheets' art and windows, with each panel where the folded sheets put it. The preview's first five pictures open step by step, and the captions say what shows. Its last has the stand in place. |
+| in_a_browser.py | One for each paper | In Chromium, each of the box's sheets prints on one page of the right size, and no ink is in the 7 mm margin but half the width of a cut line. The letters and stars show as pixels, alike on the sheet and in both pictures. It's skipped if there's no Chromium. |
+| stand_in_a_browser.py | One for each paper | The same printing and margins for the stand's sheet, and that its text is clear of the stand and the caption. |
 
-**Neither.** Nobody has yet built one from real card, so its thickness and spring are untried. Nothing
-checks the wording of the instructions or their small diagram. The two pictures leave out tabs A and
-B, the jacket and the crease lines. The sheets' captions use your machine's font, and are only
-measured in that of the machine that runs the tests.
+**Neither.** Nobody has yet built one from real card, so its spring, and any bowing of the face, are
+untried. Nothing checks that the instructions are clear, or their two small diagrams. The two pictures
+leave out tabs A and B, the jacket and the crease lines. The sheets' captions and instructions use your
+machine's font, and are only measured in that of the machine that runs the tests.
