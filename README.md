@@ -53,7 +53,8 @@ and stiff, the box to be made true, and its weight to keep it down on the brims.
   So no part of any letter shows in any window, straight on. This counts on no friction and no
   stiffness in a crease. It takes the box's inside to be no larger than its lines.
 - The square box goes straight down over the step, even if each wall's whole thickness is inside its
-  line, with tabs A and B inside that. At the very worst they just touch.
+  line, with tabs A and B inside that. The step's card is taken to be centred on its creases. At the
+  very worst they just touch.
 - The stand stays below every window, and over 20 mm below the strut and the probe.
 - Between the face and the sky, the step can't tip far enough to bring its floor below 7 mm, and the
   box can't slide off a brim.
