@@ -1,9 +1,7 @@
 # Notes
 
 ## Open questions about the spec
-- Is a floor with a narrow gap round it enough? The stand needs about 1 mm of play on each side, so
-  from straight above a sliver of the shelf can show at the floor's two ends. The side walls also
-  hang two thicknesses of card above the shelf, since the box rests on its face and its sky.
+None.
 
 ## Rules that must always hold
 1. When the box is flat, I can read my whole message, each letter in a window of its own.
@@ -16,6 +14,9 @@
 8. The files in a folder are all of one box, whatever stopped the run that wrote them.
 9. On its stand, the box stays square enough that I can't see any part of any letter, straight on.
 10. The stand fits its own box, hides no window, and passes through nothing.
+11. A cutting machine cuts just what I'd have cut by hand on sheet 1: every line, once, in the same
+    place, and nothing else.
+12. The four sheets and the two pictures are the same with `--cuts` as without it.
 
 ## Other rules
 - "A few words" is as much as the paper holds with windows that can be cut by hand. A longer message
@@ -29,6 +30,8 @@
 - The box stands level on the stand, which never touches the strut or the probe, and never shows in a
   window straight on. It gives the box a floor of night sky, and leaves the top open. Whatever else
   shows of it is printed like the cloth.
+- The floor has about 1 mm of play on each side, so from straight above a sliver of the shelf can show
+  at its ends. The side walls hang two thicknesses of card above the shelf.
 - The stand packs within the outline of the flat box. It's set up and taken away with no glue or tool,
   and the box then presses shut as before.
 - The stand says how to open the box, stand it and hear the probe again, in words at least 3 mm tall
@@ -43,6 +46,11 @@
   Unicode number unless it's plain ASCII.
 - The box's depth and the letters' size, from 7 mm to 25 mm, are chosen to suit the message.
 - The same message on the same paper always gives the same files.
-- A run replaces its six files in the folder, or an older box's five, and leaves any others alone. A
-  refused message writes nothing. A run that's cut short may leave some of the six missing, and a
-  second run in the same folder waits for the first.
+- face-cuts.svg has a page the size of sheet 1's, and only closed lines on it, which are black, 0.1 mm
+  wide and unfilled. The letters' windows come in reading order, then the porthole, and last the
+  outline, so that the card is held while the windows are cut. A run's sixth line counts them.
+- A run replaces its six files in the folder, or an older box's five. It also replaces face-cuts.svg,
+  or without `--cuts` removes it, since an earlier box's cuts would ruin the new face (rule 8). It
+  leaves any other files alone.
+- A refused message writes and removes nothing. A run that's cut short may leave some of its files
+  missing, and a second run in the same folder waits for the first.
