@@ -1,4 +1,4 @@
-// The four sheets to print, with their cuts, creases and glue marks.
+// The four sheets to print, with their cuts, creases and glue marks, and sheet 1's cuts alone.
 import markup
 import ./art
 import ./cloth
@@ -16,6 +16,28 @@ const glue_color = "#ece7dc"
 
 pub fn face(design: Design) -> Text {
   sheet(design, 1, "the face", [piece(design, :left_tab, paper.margin, paper.margin)])
+}
+
+// A closed line, measured from a place on the sheet.
+pub data Cut { left: Int, top: Int, path: Text }
+
+// What's cut on sheet 1. The outline is last, so that the card is held while the windows are cut.
+pub fn face_cuts(design: Design) -> List<Cut> {
+  shape = design.plan.shape
+  (left, top) = (paper.margin, paper.margin)
+  holes = design.plan.slots.map(slot => outline.window(slot.window)) + [outline.porthole(shape)]
+  edge = svg.polygon(outline.corners(shape, strip_from(:left_tab)))
+  holes.map(path => Cut { left: left + shape.width_of(:left_tab), top, path })
+    + [Cut { left, top, path: edge }]
+}
+
+// A cutting machine follows every line that it's given, so this page has no caption or rule.
+pub fn for_a_machine(design: Design) -> Text {
+  lines = face_cuts(design).map(cut => {
+    svg.moved(cut.left, cut.top, svg.stroke(cut.path, "#000000", 1.0))
+  })
+
+  svg.document("{design.text()} (the face's cuts)", design.paper.width, design.paper.height, lines)
 }
 
 pub fn sky(design: Design) -> Text {
