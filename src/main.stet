@@ -1,6 +1,7 @@
-// last-message WORD... [--out FOLDER] [--paper SIZE]
+// last-message WORD... [--out FOLDER] [--paper SIZE] [--cuts]
 import cli
 import file_changes
+import file_trees
 import io
 import system
 import ./layout { Design }
@@ -14,21 +15,23 @@ data Options {
   words: List<Text>,
   out: cli.File?,  // the folder to write to (default: box)
   paper: Paper = :a4,
+  cuts: Bool,  // also write face-cuts.svg, for a cutting machine
 }
 
 Options is cli.Cli {
-  words as "WORD", out as "-o --out FOLDER", paper as "--paper"
+  words as "WORD", out as "-o --out FOLDER", paper as "--paper", cuts as "--cuts"
 }
 
 // The only files that are touched are those of a design for the message that was read.
 claim never uses files except [save]
 
-claim before save(design, _) {
+claim before save(design, _, _) {
   any message.parse(_) returned words { identical(design.plan.words, words) }
 }
 
 const bad_message: u8 = 1
 const write_failed: u8 = 3
+const cuts_name = "face-cuts.svg"
 
 fn drawings(design: Design) -> List<(Text, Text)> {
   [
@@ -41,7 +44,11 @@ fn drawings(design: Design) -> List<(Text, Text)> {
   ]
 }
 
-fn save(design: Design, folder: Path) { replace_together(folder, drawings(design)) }
+fn save(design: Design, folder: Path, with_cuts: Bool) {
+  var files = drawings(design)
+  if with_cuts { files.push((cuts_name, sheets.for_a_machine(design))) }
+  replace_together(folder, files)
+}
 
 // Sheets from two boxes look alike and don't fit together, so the old files all go before any new
 // one takes its name. The new ones are written first, so that a full disk leaves the old box.
@@ -53,8 +60,19 @@ fn replace_together(path: Path, files: [(Text, Text)]) {
       batch.stage(folder, name, file_changes.SaveOptions { mode: 0o666 }, add => add(contents))
     }
 
+    if not files.any(((name, _)) => name == cuts_name) { remove_cuts(folder) }
     for (name, _) in files { folder.remove(name) }
   })
+}
+
+// An old box's cuts would ruin the new face, so they go even when there are no new ones. So does
+// any draft of them that a killed run left, which otherwise only their next save would tidy up.
+fn remove_cuts(folder: io.Folder) {
+  for name in folder.list_names() {
+    is_draft = name.starts_with(".{cuts_name}.") and file_trees.is_unfinished(name)
+    if name != cuts_name and not is_draft { continue }
+    if folder.stat(name) is some(found) and found.kind is not :folder { folder.remove(name) }
+  }
 }
 
 fn why_unreadable(reason: message.Unreadable) -> Text {
@@ -100,7 +118,7 @@ fn main() -> u8 {
   }
 
   folder: Path = if options.out is some(out) { out.path() } else { "box" }
-  save(design, folder) catch e { return report(write_failed, "{e}") }
+  save(design, folder, options.cuts) catch e { return report(write_failed, "{e}") }
 
   shape = design.plan.shape
   Console.print("{message.spell(words)}")
@@ -111,5 +129,9 @@ fn main() -> u8 {
     "Print the four sheets in {options.out?.text() else "box"} on {options.paper.title} card at 100%."
   )
   Console.print("To see it first, open preview.svg or opening.svg.")
+  if options.cuts {
+    Console.print("{cuts_name} has {sheets.face_cuts(design).size} cuts, for a cutting machine.")
+  }
+
   0
 }

@@ -8,6 +8,8 @@ const names: List<Text> = [
   "1-face.svg", "2-sky.svg", "3-probe.svg", "4-stand.svg", "preview.svg", "opening.svg",
 ]
 
+const names_with_cuts: List<Text> = names + ["face-cuts.svg"]
+
 fn older_names() -> List<Text> { names.filter(name => name != "4-stand.svg") }
 
 fn with_tool(scene: fn()) {
@@ -111,6 +113,128 @@ test "a run replaces an older box of five files with its six" with scenarios {
   })
 }
 
+test "--cuts adds one file and a line that counts its cuts, and changes nothing else"
+    with scenarios {
+  (command, folder, count, words, open, flat, paper) = each(
+    ("good night earth --cuts", "box", 16, "GOOD NIGHT EARTH", "232 x 186 x 35", "267 x 186", "A4"),
+    (
+      "--cuts 'Good luck in Australia, Sam'",
+      "box",
+      25,
+      "GOOD LUCK IN AUSTRALIA, SAM",
+      "230 x 186 x 37",
+      "267 x 186",
+      "A4",
+    ),
+    (
+      "\"My battery is low and it's getting dark\" --paper a3 --cuts --out rover",
+      "rover",
+      34,
+      "MY BATTERY IS LOW AND IT'S GETTING DARK",
+      "342 x 272 x 48",
+      "390 x 272",
+      "A3",
+    ),
+    ("♥ --cuts --paper tabloid", "box", 3, "♥", "315 x 254 x 86", "401 x 254", "Tabloid"),
+    ("tschüß --cuts", "box", 9, "TSCHÜSS", "208 x 186 x 59", "267 x 186", "A4"),
+  )
+
+  with_tool(() => {
+    five_lines = """
+      {words}
+      The box is {open} mm.
+      Flat, with its stand, it is {flat} mm.
+      Print the four sheets in {folder} on {paper} card at 100%.
+      To see it first, open preview.svg or opening.svg.
+
+      """
+    expect run_command(command.replace("--cuts", "")) == CommandResult { stdout: five_lines }
+    expect read_file("{folder}/face-cuts.svg") is none
+    without_cuts = names.map(name => read_file("{folder}/{name}"))
+
+    expect run_command(command) == CommandResult {
+      stdout: "{five_lines}face-cuts.svg has {count} cuts, for a cutting machine.\n",
+    }
+
+    expect read_file("{folder}/face-cuts.svg") is some(cuts) and cuts.count("<path ") == count
+    are_the_same = names.map(name => read_file("{folder}/{name}")) == without_cuts
+    expect are_the_same
+  })
+}
+
+test "--cuts is in the help, and after -- it's a word of the message" with scenarios {
+  with_tool(() => {
+    expect run_command("--help").stdout.lines().any(line => {
+      line.starts_with("  --cuts ") and line.contains("face-cuts.svg")
+    })
+
+    expect run_command("-- bye --cuts") == CommandResult {
+      stdout: """
+        BYE --CUTS
+        The box is 221 x 186 x 46 mm.
+        Flat, with its stand, it is 267 x 186 mm.
+        Print the four sheets in box on A4 card at 100%.
+        To see it first, open preview.svg or opening.svg.
+
+        """,
+    }
+
+    expect read_file("box/face-cuts.svg") is none
+  })
+}
+
+test "--cuts changes no refusal, and a refused run leaves the old cuts" with scenarios {
+  (command, exit_code, hint) = each(
+    ("Congratulations", 1, "a3"),
+    ("", 1, "farewell"),
+    ("bye --paper a5", 2, "--paper has to be one of"),
+    ("bye --out taken", 3, "taken"),
+  )
+
+  with_tool(() => {
+    write_file("box/face-cuts.svg", "old cuts")
+    ended = run_command("{command} --cuts")
+    expect ended.exit_code == exit_code and ended.stdout == "" and ended.stderr.contains(hint)
+    expect ended == run_command(command)
+    expect read_file("box/face-cuts.svg") == "old cuts"
+  })
+}
+
+test "an earlier box's cuts are replaced, or without --cuts removed" with scenarios {
+  command = each("bye", "bye --cuts")
+  with_tool(() => {
+    for run in ["hello --cuts", command, "{command} --out new"] {
+      expect run_command(run).exit_code == 0
+    }
+
+    expect is_all_of("new")
+    expect (read_file("box/face-cuts.svg") is none) == (command == "bye")
+  })
+}
+
+test "a run that can't be rid of the old cuts leaves the old box to go with them" with scenarios {
+  with_tool(() => {
+    for command in ["hello --cuts", "hello --cuts --out old"] {
+      expect run_command(command).exit_code == 0
+    }
+
+    main_host().edit_disk(disk => { disk.denied = ["box/face-cuts.svg"] })
+    expect run_command(each("bye", "bye --cuts")).exit_code == 3
+    main_host().edit_disk(disk => { disk.denied = [] })
+    expect is_all_of("old")
+  })
+}
+
+test "a folder that has the cuts' name is left alone, and only stops a run with --cuts"
+    with scenarios {
+  with_tool(() => {
+    write_file("box/face-cuts.svg/mine.svg", "my own drawing")
+    expect run_command("bye").exit_code == 0
+    expect run_command("bye --cuts").exit_code == 3
+    expect read_file("box/face-cuts.svg/mine.svg") == "my own drawing"
+  })
+}
+
 test "every sheet counts four, and the first three point to the stand" with scenarios {
   with_tool(() => {
     expect run_command("bye").exit_code == 0
@@ -179,26 +303,30 @@ test "a run that can't replace the sky leaves the old face to go with it" with s
 
 // Whether each file that's in the folder box is whole, and the same as in this other folder.
 fn is_part_of(other: Str) -> Bool {
-  names.all(name => read_file("box/{name}") is none or is_same_in(other, name))
+  names_with_cuts.all(name => read_file("box/{name}") is none or is_same_in(other, name))
 }
 
-fn is_all_of(other: Str) -> Bool { names.all(name => is_same_in(other, name)) }
+fn is_all_of(other: Str) -> Bool {
+  names.all(name => is_same_in(other, name))
+    and read_file("box/face-cuts.svg") == read_file("{other}/face-cuts.svg")
+}
 
 fn is_same_in(other: Str, name: Str) -> Bool {
   read_file("box/{name}") is some(drawing) and read_file("{other}/{name}") == drawing
 }
 
 test "whatever stops a run, the folder never holds parts of two boxes" with scenarios {
+  (old_run, new_run) = each(("hello", "bye"), ("hello --cuts", "bye"), ("hello", "bye --cuts"))
   with_tool(() => {
-    for command in ["hello --out old", "bye --out new", "hello"] {
+    for command in ["{old_run} --out old", "{new_run} --out new", old_run] {
       expect run_command(command).exit_code == 0
     }
 
-    ended = simulate(() => run_command("bye"))
+    ended = simulate(() => run_command(new_run))
     expect is_part_of("old") or is_part_of("new")
     expect ended.exit_code != 0 or is_all_of("new")
 
-    expect run_command("bye").exit_code == 0
+    expect run_command(new_run).exit_code == 0
     expect is_all_of("new")
   })
 }
@@ -208,29 +336,40 @@ test "two runs at once leave one whole box" with scenarios {
   with_tool(() => check_concurrent("hello", "bye"))
 }
 
+test "two runs at once leave the cuts only with their own box" with scenarios {
+  set_time_limit(120s)
+  with_tool(() => check_concurrent("hello --cuts", "bye"))
+}
+
 const most_changes = 60
 
-fn stand_ins(contents: Str) -> List<(Text, Text)> { names.map(name => (name, contents)) }
+fn stand_ins(files: [Text], contents: Str) -> List<(Text, Text)> {
+  files.map(name => (name, contents))
+}
 
 // Drawing is too slow for the simulation above to try every fault, and this draws nothing.
 test "a failure or a power cut at any change leaves old files or new, and a rerun tidies up"
     with Fs, Disk, FileInfo, FileControl = FakeDisk.new() {
-  old_names = each(names, older_names())
-  replace_together("box", stand_ins("old").filter(((name, _)) => old_names.has(name)))
+  replace_together("box", stand_ins(each(names, older_names(), names_with_cuts), "old"))
+  new_names = each(names, names_with_cuts)
   changes = each(0..=most_changes)
   if each(true, false) { Disk.power_loss_after = changes } else { Fs.failing_changes = [changes] }
   var has_finished = true
-  replace_together("box", stand_ins("new")) catch _ { has_finished = false }
+  replace_together("box", stand_ins(new_names, "new")) catch _ { has_finished = false }
   expect has_finished or changes < most_changes
 
   Fs.failing_changes = []
   Disk.restart(each(0..10))
-  left = names.filter_map(name => Fs.files.get("box/{name}").map(bytes => bytes.utf8_lossy()))
-  expect left.all(text => text == "old") or left.all(text => text == "new")
-  expect not has_finished or left.count(text => text == "new") == names.size
+  left = names_with_cuts.filter_map(name => {
+    Fs.files.get("box/{name}").map(bytes => bytes.utf8_lossy())
+  })
 
-  replace_together("box", stand_ins("new"))
-  expect io.list_names("box") == names.sorted()
+  expect left.all(text => text == "old") or left.all(text => text == "new")
+  expect not has_finished or left.count(text => text == "new") == new_names.size
+
+  rerun_names = each(names, names_with_cuts)
+  replace_together("box", stand_ins(rerun_names, "new"))
+  expect io.list_names("box") == rerun_names.sorted()
 }
 
 test "whatever character is refused, the reason says which one was typed" {
