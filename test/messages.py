@@ -12,15 +12,15 @@ PAPERS = {"a4": (297, 210), "letter": (279.4, 215.9), "a3": (420, 297), "tabloid
 ALPHABETS = [list(letters.SPECIMEN)] * 3 + ["W", "!", "W!.Ç"]
 
 
-def run(text, paper):
-    """Writes the folder box. Returns false if the message is refused as too long."""
-    ended = subprocess.run([os.environ["PROGRAM"], "--paper", paper, "--", text], capture_output=True)
+def run(text, paper, *options):
+    """Writes the folder box. Returns what is printed, or false if the message is refused as too long."""
+    ended = subprocess.run([os.environ["PROGRAM"], "--paper", paper, *options, "--", text], capture_output=True)
     if ended.returncode == 1 and b"doesn't fit" in ended.stderr:
         words = text.split()
         assert sum(map(len, words)) > 20 or max(map(len, words)) > 8, f"{text} is refused on {paper}"
         return False
     assert ended.returncode == 0, f"{text} on {paper}: {ended.stderr}"
-    return True
+    return ended.stdout.decode()
 
 
 def generated(seed, count):
