@@ -23,6 +23,13 @@ It writes six files to the folder `box`, or to the one that `--out` names:
 Print the four sheets on one side of ordinary card, 0.2 to 0.4 mm thick, at 100%. You'll need a knife,
 a ruler and glue. A run prints the flat box's size, to help in choosing an envelope.
 
+If you have a cutting machine, add `--cuts`. The run then also writes face-cuts.svg, and prints how
+many cuts it has. Its page is the size of sheet 1's, with only that sheet's cuts, each in the same place:
+the letters' windows in reading order, the porthole, and last the outline. Keep that size, place and
+order in the machine's software. Score the creases, and cut the other sheets, by hand. The ticks that
+mark the creases are outside the outline, so they come away with the waste. A run without `--cuts`
+removes any face-cuts.svg from its folder, so that an earlier box's cuts can't be used on the new face.
+
 The stand is a step 8 mm high, glued from one strip, which folds flat and goes in the same envelope.
 The person who gets it pops it up and lowers the open box over it, as the words on its underside say.
 The box rests on two cloth brims, and the top of the step is its starry floor. That floor keeps the box
@@ -84,17 +91,21 @@ check has these properties, seen straight on (src/plan.stet):
 that messages of up to 20 letters, in words of up to 8, fit. So is turning what you typed into letters,
 that their ink stays in its rectangles, that the windows are in reading order, and that the probe shows
 in its porthole. It's tested that a kill, a power cut, a failing disk or a second run never leaves
-files of two boxes in one folder, even one that held an older box of five. Five scripts in test/ look at the files themselves:
+files of two boxes in one folder, even one that held an older box of five, or a face-cuts.svg. That
+the machine's cuts are sheet 1's, and that `--cuts` changes no other file, are only tested too. Six
+scripts in test/ look at the files themselves:
 
 | Script | Messages | What it checks |
 |-|-|-|
 | build_from_sheets.py | 12 fixed, 48 generated | It measures the sheets, folds them through 361 angles and looks in. The ink has to match the pictures in test/letters.txt, stand out from the sky, and read down the rings with its spaces. It also checks the glue marks, the creases' dashes, the page size and the 50 mm rule. |
 | stand_from_sheets.py | 17 fixed, 24 generated | It measures the stand, folds it through 181 angles and sets the box on it. It finds the greatest lean by search, which is 2.9 mm, and looks for letters at that lean. The floor has to be night sky and the brims cloth, and the directions at least 3 mm tall and facing the shelf. |
+| cuts_from_sheet.py | 12 fixed, 24 generated | face-cuts.svg has sheet 1's page and exactly its cuts, each once and in order, and nothing else. The printed count is right, and the other six files are the same byte for byte. |
 | compare_pictures.py | 18 fixed, 24 generated | preview.svg and opening.svg have the sheets' art and windows, with each panel where the folded sheets put it. The preview's first five pictures open step by step, and the captions say what shows. Its last has the stand in place. |
 | in_a_browser.py | One for each paper | In Chromium, each of the box's sheets prints on one page of the right size, and no ink is in the 7 mm margin but half the width of a cut line. The letters and stars show as pixels, alike on the sheet and in both pictures. It's skipped if there's no Chromium. |
 | stand_in_a_browser.py | One for each paper | The same printing and margins for the stand's sheet, and that its text is clear of the stand and the caption. |
 
 **Neither.** Nobody has yet built one from real card, so its spring, and any bowing of the face, are
-untried. Nothing checks that the instructions are clear, or their two small diagrams. The two pictures
-leave out tabs A and B, the jacket and the crease lines. The sheets' captions and instructions use your
-machine's font, and are only measured in that of the machine that runs the tests.
+untried. Nor has face-cuts.svg been given to a real machine, and it has no marks for lining the print
+up with the blade. Nothing checks that the instructions are clear, or their two small diagrams. The two
+pictures leave out tabs A and B, the jacket and the crease lines. The sheets' captions and instructions
+use your computer's font, and are only measured in that of the one that runs the tests.
