@@ -46,22 +46,24 @@ A word that begins with a dash is taken for an option, so `bye -oscar` writes BY
 ## What's proved, and what isn't
 The proofs are about panels and rectangles. That the SVG files draw those is only tested.
 
+"Straight on" means square to the face, from across a room. From a few degrees to one side, or from
+close up, letters can show in the open box.
+
 **Proved** for every size of box, of card with no thickness (src/fold.stet). The proofs measure along
 the face and the walls, so they hold at every angle. Folding by real angles is tested to agree.
 - Every tab lies on its partner, glued side to glued side, and every crease bends as it's marked.
 - No panel passes through another, or sticks out of the box.
-- In the flat box, the panels stack in an order that keeps every crease and glued joint, with nothing
-  caught inside either. No two panels have to change places as the box shuts.
+- Pressed flat to show its message, the box tears no crease or glued joint, and nothing is caught
+  inside one. No two panels have to change places as it shuts.
 
 **Proved** of the stand, for every box that a run can make (src/stand.stet). The card may be 0.2 to
 0.4 mm thick, and the step up to 0.5 mm off in its length, width and height. Panels are taken to be flat
 and stiff, the box to be made true, and its weight to keep it down on the brims.
-- With the floor inside it, however that's shifted or twisted, the box leans less than 3 mm either way.
-  So no part of any letter shows in any window, straight on. This counts on no friction and no
-  stiffness in a crease. It takes the box's inside to be no larger than its lines.
-- The square box goes straight down over the step, even if each wall's whole thickness is inside its
-  line, with tabs A and B inside that. The step's card is taken to be centred on its creases. At the
-  very worst they just touch.
+- However it sits on the stand, the box leans less than 3 mm either way. So no part of any letter shows
+  in any window, straight on. This needs no friction or stiff creases, but the box's inside must be no
+  larger than it's drawn.
+- The square box goes straight down over the step, allowing for the thickness of the walls and of tabs
+  A and B. At worst, box and step just touch. The step's card is taken to be centred on its creases.
 - The stand stays below every window, and over 20 mm below the strut and the probe.
 - Between the face and the sky, the step can't tip far enough to bring its floor below 7 mm, and the
   box can't slide off a brim.
@@ -79,18 +81,21 @@ check has these properties, seen straight on (src/plan.stet):
   Each letter's rectangle, which includes any accent, is at least 7 mm tall and has its proportions.
 - When the box is flat, each letter is whole in its own window, and no letter's star shows in any
   letter's window.
-- When it's open, each of those windows holds a whole star, whose square is at least 7 mm wide. No
-  part of any letter shows, even if the box leans by 3 mm.
-- The letters vanish in turn, from the message's last to its first, at least 1 mm of slide apart.
-  Several may be part way out at once. None comes back or enters another window.
+- When it's open and square, each of those windows holds a whole star, drawn in a space at least 7 mm
+  each way. No part of any letter shows, even if the box leans by 3 mm.
+- The letters vanish in turn, from the message's last to its first, and the sky slides at least 1 mm
+  from one to the next. Several may be part way out at once. None comes back or enters another window,
+  unless you push the box more than 3 mm past square.
 - No wall, tab or part of the strut or the probe comes between a window and its letter or its star.
 - Every window, the porthole too, is at least 10 mm each way, 3 mm from any other and 10 mm from the
   edge.
 
-**Only tested.** A program that refused every message would keep all of the above, so it's tested
-that messages of up to 20 letters, in words of up to 8, fit. So is turning what you typed into letters,
-that their ink stays in its rectangles, that the windows are in reading order, and that the probe shows
-in its porthole. It's tested that a kill, a power cut, a failing disk or a second run never leaves
+**Only tested.** A program that refused every message would keep all of the above, so it's tested,
+on samples, that messages of up to 20 letters, in words of up to 8, fit. REVIEWS.md has one that doesn't
+on Letter. Tests also check that what you typed becomes the right letters, that their ink stays in its
+rectangles, that the windows are in reading order, and that the probe shows in its porthole.
+
+It's tested that a kill, a power cut, a failing disk or a second run never leaves
 files of two boxes in one folder, even one that held an older box of five, or a face-cuts.svg. That
 the machine's cuts are sheet 1's, and that `--cuts` changes no other file, are only tested too. Six
 scripts in test/ look at the files themselves:
