@@ -113,6 +113,33 @@ test "a run replaces an older box of five files with its six" with scenarios {
   })
 }
 
+const my_cat = `<svg xmlns="http://www.w3.org/2000/svg"><title>My cat</title><circle r="4"/></svg>`
+
+test "my own picture stops a run in a folder that has no box" with scenarios {
+  (command, folder, name) =
+    each(("bye -o .", "", "preview.svg"), ("bye --cuts --out art", "art/", "opening.svg"))
+
+  with_tool(() => {
+    write_file("{folder}{name}", my_cat)
+    ended = run_command(command)
+    expect ended.exit_code == 3 and ended.stdout == ""
+    expect ended.stderr.contains(name) and ended.stderr.contains("another folder")
+
+    // A bad message or option is reported first.
+    expect run_command("{command} incomprehensibly").exit_code == 1
+    expect run_command("{command} --paper a5").exit_code == 2
+    expect read_file("{folder}{name}") == my_cat and read_file("{folder}1-face.svg") is none
+  })
+}
+
+test "my picture of another name doesn't stop a run" with scenarios {
+  with_tool(() => {
+    write_file("art/cat.svg", my_cat)
+    expect run_command("bye --out art").exit_code == 0
+    expect read_file("art/cat.svg") == my_cat
+  })
+}
+
 test "--cuts adds one file and a line that counts its cuts, and changes nothing else"
     with scenarios {
   (command, folder, count, words, open, flat, paper) = each(
