@@ -2,6 +2,7 @@
 import server/scenarios {
   CommandResult, check_concurrent, main_host, read_file, run_command, write_file,
 }
+import file_details
 import system { FakeDisk }
 
 const names: List<Text> = [
@@ -129,6 +130,19 @@ test "my own picture stops a run in a folder that has no box" with scenarios {
     expect run_command("{command} incomprehensibly").exit_code == 1
     expect run_command("{command} --paper a5").exit_code == 2
     expect read_file("{folder}{name}") == my_cat and read_file("{folder}1-face.svg") is none
+  })
+}
+
+test "pictures that the program drew are replaced, even with no sheet beside them" with scenarios {
+  name = each("preview.svg", "opening.svg")
+  with_tool(() => {
+    longest = "'{"&&&&&&&&&&&&&&& ".repeat(3)}' --paper a3"
+    for command in ["{each("x", longest)} --out old", "bye --out new"] {
+      expect run_command(command).exit_code == 0
+    }
+
+    write_file("box/{name}", read_file("old/{name}") else panic("it was just written"))
+    expect run_command("bye").exit_code == 0 and is_all_of("new")
   })
 }
 
@@ -397,6 +411,59 @@ test "a failure or a power cut at any change leaves old files or new, and a reru
   rerun_names = each(names, names_with_cuts)
   replace_together("box", stand_ins(rerun_names, "new"))
   expect io.list_names("box") == rerun_names.sorted()
+}
+
+const page_start = `<svg xmlns="http://www.w3.org/2000/svg" width="100%" height="100%" `
+  + `viewBox="0 0 8490 4560" font-family="Helvetica, Arial, sans-serif" stroke-linecap="round" `
+  + "stroke-linejoin=\"round\">\n<title>BYE</title>\n"
+
+// Every version of the program has begun its pictures like this, and users still have them.
+const picture_start = page_start
+  + `<rect x="0" y="0" width="8490" height="4560" fill="#efe6d4"/>`
+  + `<defs><g id='panel5'><clipPath id="sky-edge"><path d="M0,0 2080,0 2080,1860 0,1860 Z" `
+
+// What a folder may have under a picture's name. All but the first two are the user's.
+type Occupant = nothing | drawn | cat | look_alike | empty | not_text | link | broken_link | folder
+
+fn put(occupant: Occupant, name: Str) {
+  path: Path = "box/{name}"
+  match occupant {
+    :nothing => {}
+    :drawn => io.save(path, picture_start)
+    :cat => io.save(path, my_cat)
+    :look_alike => io.save(path, "{page_start}<defs><clipPath id='sky-edge'/></defs></svg>")
+    :empty => io.save(path, "")
+    :not_text => io.save(path, List.filled(10_000, u8(0xff)))
+    :link => {
+      io.save("box/kept.svg", picture_start)
+      file_details.make_symlink("kept.svg", path)
+    }
+    :broken_link => file_details.make_symlink("gone.svg", path)
+    :folder => io.make_folders(path)
+  }
+}
+
+test "whatever has the pictures' names, a run changes nothing of mine unless there's a sheet"
+    with Fs, Disk, FileInfo, FileControl = FakeDisk.new() {
+  pictures = [("preview.svg", each(Occupant.all)), ("opening.svg", each(Occupant.all))]
+  other = each("cat.svg", "face-cuts.svg", "1-face.svg/cat.svg", names[each(0..4)])
+  has_sheet = names.has(other)
+  if has_sheet and pictures.any(((_, occupant)) => occupant is :folder) { return }
+
+  Fs.files["box/{other}"] = copy "anything".bytes
+  for (name, occupant) in pictures { put(occupant, name) }
+  mine = pictures.filter(((_, occupant)) => occupant is not :nothing | :drawn)
+  new_names = each(names, names_with_cuts)
+  (listing, contents) = (io.list("box"), copy Fs.files)
+  replace_together("box", stand_ins(new_names, "new")) catch e {
+    expect not has_sheet and io.list("box") == listing and Fs.files == contents
+    expect mine.any(((name, _)) => "{e}".contains(name))
+      or (mine.is_empty() and other == "1-face.svg/cat.svg")
+    return
+  }
+
+  expect has_sheet or mine.is_empty()
+  expect new_names.all(name => io.read_text("box/{name}") == "new")
 }
 
 test "whatever character is refused, the reason says which one was typed" {
