@@ -17,6 +17,7 @@ None.
 11. A cutting machine cuts just what I'd have cut by hand on sheet 1: every line, once, in the same
     place, and nothing else.
 12. The four sheets and the two pictures are the same with `--cuts` as without it.
+13. In a folder that has no box's sheets, a run never replaces my own preview.svg or opening.svg.
 
 ## Other rules
 - "A few words" is as much as the paper holds with windows that can be cut by hand. A longer message
@@ -49,8 +50,10 @@ None.
 - face-cuts.svg has a page the size of sheet 1's, and only closed lines on it, which are black, 0.1 mm
   wide and unfilled. The letters' windows come in reading order, then the porthole, and last the
   outline, so that the card is held while the windows are cut. A run's sixth line counts them.
-- A run replaces its six files in the folder, or an older box's five. It also replaces face-cuts.svg,
-  or without `--cuts` removes it, since an earlier box's cuts would ruin the new face (rule 8). It
-  leaves any other files alone.
+- Unless rule 13 stops it, a run replaces its six files in the folder, or an older box's five. It also
+  replaces face-cuts.svg, or without `--cuts` removes it, since an earlier box's cuts would ruin the
+  new face (rule 8). It leaves any other files alone.
+- For rule 13, a sheet is anything but a folder that has a sheet's name. A link, a pipe or a folder that
+  has a picture's name is mine. A bad message or option is reported first.
 - A refused message writes and removes nothing. A run that's cut short may leave some of its files
-  missing, and a second run in the same folder waits for the first.
+  missing, and the next run replaces what's left. A second run in the same folder waits for the first.

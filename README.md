@@ -20,6 +20,12 @@ It writes six files to the folder `box`, or to the one that `--out` names:
 | preview.svg | Six pictures of the box as it opens, the last on its stand |
 | opening.svg | The box opening and shutting, for a browser |
 
+In a folder that has any of the four sheets, a run replaces all six files. In one that has none, it
+won't replace a preview.svg or opening.svg of your own: it names the file, changes nothing and exits
+with 3. It takes a picture for its own if the first 4 KB hold the text
+`<defs><g id='panel5'><clipPath id="sky-edge">`, as all of its pictures do. So one of them that you've
+edited is still replaced if that text is still there. Keep such a copy under another name.
+
 Print the four sheets on one side of ordinary card, 0.2 to 0.4 mm thick, at 100%. You'll need a knife,
 a ruler and glue. A run prints the flat box's size, to help in choosing an envelope.
 
@@ -38,7 +44,7 @@ from leaning, and the box keeps the step from folding over.
 `--paper` is `a4` (the default), `letter`, `a3` or `tabloid`. A4 holds about 25 letters, Letter about
 22, and the larger two about 45. A message may use A to Z with the common accents, 0 to 9, and
 `. , ' - : ! ? ¡ ¿ & ♥`. It exits with 1 for a message that it can't make, 2 for a wrong option, and
-3 if it can't write a file.
+3 if it can't write a file, or a picture of yours is in the way.
 
 A word that begins with a dash is taken for an option, so `bye -oscar` writes BYE to the folder
 `scar`. To keep it in the message, put `--` first: `out/last-message --paper a3 -- bye -oscar`.

@@ -29,18 +29,32 @@ claim before save(design, _, _) {
   any message.parse(_) returned words { identical(design.plan.words, words) }
 }
 
+// No file is written or removed until the folder has been searched for the user's own pictures.
+claim before io.Folder.remove(_, _, _) { spare_own_pictures returned _ }
+claim before file_changes.save_many(_) { spare_own_pictures returned _ }
+
 const bad_message: u8 = 1
 const write_failed: u8 = 3
 const cuts_name = "face-cuts.svg"
+const sheet_names: List<Text> = ["1-face.svg", "2-sky.svg", "3-probe.svg", "4-stand.svg"]
+const picture_names: List<Text> = ["preview.svg", "opening.svg"]
+
+type OwnPicture { path: Text }
+
+OwnPicture is Shown {
+  fn text(self) -> LogLine {
+    "{@path} wasn't drawn by this program, so nothing was written. Choose another folder with --out"
+  }
+}
 
 fn drawings(design: Design) -> List<(Text, Text)> {
   [
-    ("1-face.svg", sheets.face(design)),
-    ("2-sky.svg", sheets.sky(design)),
-    ("3-probe.svg", sheets.probe(design)),
-    ("4-stand.svg", sheets.the_stand(design)),
-    ("preview.svg", preview.stages(design)),
-    ("opening.svg", preview.animation(design)),
+    (sheet_names[0], sheets.face(design)),
+    (sheet_names[1], sheets.sky(design)),
+    (sheet_names[2], sheets.probe(design)),
+    (sheet_names[3], sheets.the_stand(design)),
+    (picture_names[0], preview.stages(design)),
+    (picture_names[1], preview.animation(design)),
   ]
 }
 
@@ -55,14 +69,31 @@ fn save(design: Design, folder: Path, with_cuts: Bool) {
 fn replace_together(path: Path, files: [(Text, Text)]) {
   folder = io.Folder.open_or_create(path)
   _lock = folder.lock()
+  spare_own_pictures(folder)
   file_changes.save_many(batch => {
     for (name, contents) in files {
       batch.stage(folder, name, file_changes.SaveOptions { mode: 0o666 }, add => add(contents))
     }
 
     if not files.any(((name, _)) => name == cuts_name) { remove_cuts(folder) }
-    for (name, _) in files { folder.remove(name) }
+
+    // The sheets go last, so that the next run still knows what's left for a box.
+    for (name, _) in reverse files { folder.remove(name) }
   })
+}
+
+// The pictures have common names, so where there's no sheet they may well be the user's.
+fn spare_own_pictures(folder: io.Folder) {
+  for name in sheet_names {
+    if folder.stat(name) is some(found) and found.kind is not :folder { return }
+  }
+
+  for name in picture_names {
+    found = folder.stat(name) else continue
+    is_ours = found.kind is :file
+      and folder.open(name).reader(max_bytes: preview.mark_within).read_all().contains(preview.mark)
+    if not is_ours { fail OwnPicture { path: folder.name_of(name) } }
+  }
 }
 
 // An old box's cuts would ruin the new face, so they go even when there are no new ones. So does

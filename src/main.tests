@@ -392,11 +392,12 @@ fn stand_ins(files: [Text], contents: Str) -> List<(Text, Text)> {
 test "a failure or a power cut at any change leaves old files or new, and a rerun tidies up"
     with Fs, Disk, FileInfo, FileControl = FakeDisk.new() {
   replace_together("box", stand_ins(each(names, older_names(), names_with_cuts), "old"))
+  new = picture_start  // A picture that outlives its sheets has to look like the program's.
   new_names = each(names, names_with_cuts)
   changes = each(0..=most_changes)
   if each(true, false) { Disk.power_loss_after = changes } else { Fs.failing_changes = [changes] }
   var has_finished = true
-  replace_together("box", stand_ins(new_names, "new")) catch _ { has_finished = false }
+  replace_together("box", stand_ins(new_names, new)) catch _ { has_finished = false }
   expect has_finished or changes < most_changes
 
   Fs.failing_changes = []
@@ -405,11 +406,11 @@ test "a failure or a power cut at any change leaves old files or new, and a reru
     Fs.files.get("box/{name}").map(bytes => bytes.utf8_lossy())
   })
 
-  expect left.all(text => text == "old") or left.all(text => text == "new")
-  expect not has_finished or left.count(text => text == "new") == new_names.size
+  expect left.all(text => text == "old") or left.all(text => text == new)
+  expect not has_finished or left.count(text => text == new) == new_names.size
 
   rerun_names = each(names, names_with_cuts)
-  replace_together("box", stand_ins(rerun_names, "new"))
+  replace_together("box", stand_ins(rerun_names, new))
   expect io.list_names("box") == rerun_names.sorted()
 }
 
@@ -443,26 +444,31 @@ fn put(occupant: Occupant, name: Str) {
   }
 }
 
-test "whatever has the pictures' names, a run changes nothing of mine unless there's a sheet"
+test "whatever has the pictures' names, a run spares mine unless there's a sheet"
     with Fs, Disk, FileInfo, FileControl = FakeDisk.new() {
   pictures = [("preview.svg", each(Occupant.all)), ("opening.svg", each(Occupant.all))]
   other = each("cat.svg", "face-cuts.svg", "1-face.svg/cat.svg", names[each(0..4)])
-  has_sheet = names.has(other)
-  if has_sheet and pictures.any(((_, occupant)) => occupant is :folder) { return }
-
   Fs.files["box/{other}"] = copy "anything".bytes
   for (name, occupant) in pictures { put(occupant, name) }
-  mine = pictures.filter(((_, occupant)) => occupant is not :nothing | :drawn)
+
+  // Even beside a sheet, a run never writes over a link or a folder.
+  var in_the_way = pictures.filter_map(((name, occupant)) => match occupant {
+    :nothing | :drawn => none
+    :link | :broken_link | :folder => name
+    else => if names.has(other) { none } else { name }
+  })
+
+  if other == "1-face.svg/cat.svg" and in_the_way.is_empty() { in_the_way.push("1-face.svg") }
+
   new_names = each(names, names_with_cuts)
   (listing, contents) = (io.list("box"), copy Fs.files)
   replace_together("box", stand_ins(new_names, "new")) catch e {
-    expect not has_sheet and io.list("box") == listing and Fs.files == contents
-    expect mine.any(((name, _)) => "{e}".contains(name))
-      or (mine.is_empty() and other == "1-face.svg/cat.svg")
+    expect in_the_way.any(name => "{e}".contains(name))
+    expect io.list("box") == listing and Fs.files == contents
     return
   }
 
-  expect has_sheet or mine.is_empty()
+  expect in_the_way.is_empty()
   expect new_names.all(name => io.read_text("box/{name}") == "new")
 }
 

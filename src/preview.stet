@@ -13,6 +13,10 @@ const wall_color = "#efe6d4"
 const caption_color = "#1c2a6b"
 const border = 120
 
+// A run knows its own pictures by this, which both have always had in their first bytes.
+pub const mark = `<defs><g id='panel5'><clipPath id="sky-edge">`
+pub const mark_within = 4096
+
 // What can be seen from the front or the right, in the order that it's painted.
 const far_to_near: List<Panel> = [
   :sky,
