@@ -25,6 +25,8 @@ EXTREMES = [("BYE", paper) for paper in messages.PAPERS] + [("GO DEAR THE JOURNE
 DIRECTIONS = [
     "OPEN THE BOX BY EASING ITS SIDES TOGETHER. POP UP THIS STAND, STARS ON TOP,",
     "AND SET THE BOX OVER IT. LIFT OFF AND PRESS FLAT TO HEAR THE PROBE AGAIN.",
+    "TO PRESS IT FLAT, HOLD THE BOX WITH ITS WINDOWS FACING YOU",
+    "AND THE PROBE ON YOUR LEFT. THEN PUSH ITS FRONT TO YOUR LEFT.",
 ]
 
 
