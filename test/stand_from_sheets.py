@@ -7,6 +7,7 @@ stand seen from the right is a complex number: back, and up.
 import cmath
 import itertools
 import math
+import re
 import sys
 import xml.etree.ElementTree as ElementTree
 
@@ -87,19 +88,22 @@ def check_folding(stand, built):
             assert max(across) - min(across) <= built.rear.box[3] and stand.length <= built.rear.box[2]
 
 
+def dyes(group):
+    return [rect.get("fill") for rect in group.iterfind(".//{*}rect")]
+
+
 def check_print(stand, built):
     stand.raise_to(math.pi / 2)
     assert all(abs(stand.looks(part) - 1j) < 1e-6 for part in (BACK_BRIM, FLOOR, FRONT_BRIM))
     assert abs(stand.looks(BASE) + 1j) < 1e-6, "the words don't face the shelf"
-
-    def dyes(group):
-        return [rect.get("fill") for rect in group.iterfind(".//{*}rect")]
 
     night = dyes(built.rear.group.find("{*}g[@id='sky']"))[0]
     assert all(dyes(stand.parts[part]) == [night] for part in (BACK_RISER, FLOOR, FRONT_RISER))
     for brim in (BACK_BRIM, FRONT_BRIM):
         assert night not in dyes(stand.parts[brim]) and dyes(stand.parts[brim])[-1] in dyes(built.jacket.group)
 
+
+def read_directions(stand):
     lines = {}
     for group, x, y in of_class(stand.group, "letter"):
         box = moved(ink(group), x, y)
@@ -110,7 +114,24 @@ def check_print(stand, built):
         line, right = lines.get(y, ("", box[0] - 1))
         assert box[0] > right, "two letters touch"
         lines[y] = (line + " " * (box[0] - right > 10) + name, box[2])
-    assert [line for _, (line, _) in sorted(lines.items())] == DIRECTIONS
+    return [line for _, (line, _) in sorted(lines.items())]
+
+
+def check_obeying(directions, built, text):
+    """Holds the open box and presses it as the directions say, and reads what shows."""
+    said = " ".join(directions)
+    hold, push = (re.search(f"{words} YOUR (LEFT|RIGHT)", said) for words in ["PROBE ON", "FRONT TO"])
+    assert hold and push and "WINDOWS FACING YOU" in said, "the directions leave the way to chance"
+    hold, push = ({"LEFT": -1, "RIGHT": 1}[found[1]] for found in (hold, push))
+
+    built.open_to(math.pi / 2)
+    probe_side = math.copysign(1, (built.probe.points[0] - sum(built.front.points[1:3]) / 2).real)
+    assert hold == probe_side, "it's held upside down"
+
+    # The sky goes the other way from the front.
+    offset = built.open_to(math.pi / 2 + push * math.pi / 2)
+    shown = [[name for name, box, window in word if margin(window, moved(box, offset)) > 0] for word in built.words]
+    assert " ".join(map("".join, shown)) == text, "it's pressed the wrong way"
 
 
 def most_lean(depth, room, floor):
@@ -165,4 +186,7 @@ if __name__ == "__main__":
         print(text, paper)
         check_folding(stand, built)
         check_print(stand, built)
+        directions = read_directions(stand)
+        check_obeying(directions, built, text)
+        assert directions == DIRECTIONS
         print(f"  leans by {check_in_place(stand, built) / 10:.2f} mm at most")
