@@ -36,7 +36,8 @@ None.
 - The stand packs within the outline of the flat box. It's set up and taken away with no glue or tool,
   and the box then presses shut as before.
 - The stand says how to open the box, stand it and hear the probe again, in words at least 3 mm tall
-  that are hidden once it's in place.
+  that are hidden once it's in place. They say which way to press it: with the windows facing you and
+  the probe on your left, the front goes to your left.
 - Every sheet has a 7 mm margin. The outermost cut lines are centred on its edge.
 - The flat size that a run prints is the box's width plus its depth, by its height, each rounded down
   to a whole millimetre.

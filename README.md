@@ -39,7 +39,8 @@ removes any face-cuts.svg from its folder, so that an earlier box's cuts can't b
 The stand is a step 8 mm high, glued from one strip, which folds flat and goes in the same envelope.
 The person who gets it pops it up and lowers the open box over it, as the words on its underside say.
 The box rests on two cloth brims, and the top of the step is its starry floor. That floor keeps the box
-from leaning, and the box keeps the step from folding over.
+from leaning, and the box keeps the step from folding over. The open box goes flat either way, but only
+shows its message if the face moves to the left of the sky, so the stand's words say which way to push.
 
 `--paper` is `a4` (the default), `letter`, `a3` or `tabloid`. A4 holds about 25 letters, Letter about
 22, and the larger two about 45. A message may use A to Z with the common accents, 0 to 9, and
@@ -109,7 +110,7 @@ scripts in test/ look at the files themselves:
 | Script | Messages | What it checks |
 |-|-|-|
 | build_from_sheets.py | 12 fixed, 48 generated | It measures the sheets, folds them through 361 angles and looks in. The ink has to match the pictures in test/letters.txt, stand out from the sky, and read down the rings with its spaces. It also checks the glue marks, the creases' dashes, the page size and the 50 mm rule. |
-| stand_from_sheets.py | 17 fixed, 24 generated | It measures the stand, folds it through 181 angles and sets the box on it. It finds the greatest lean by search, which is 2.9 mm, and looks for letters at that lean. The floor has to be night sky and the brims cloth, and the directions at least 3 mm tall and facing the shelf. |
+| stand_from_sheets.py | 17 fixed, 24 generated | It measures the stand, folds it through 181 angles and sets the box on it. It finds the greatest lean by search, which is 2.9 mm, and looks for letters at that lean. The floor has to be night sky and the brims cloth, and the directions at least 3 mm tall and facing the shelf. Held and pressed as they say, the box has to show its message. |
 | cuts_from_sheet.py | 12 fixed, 24 generated | face-cuts.svg has sheet 1's page and exactly its cuts, each once and in order, and nothing else. The printed count is right, and the other six files are the same byte for byte. |
 | compare_pictures.py | 18 fixed, 24 generated | preview.svg and opening.svg have the sheets' art and windows, with each panel where the folded sheets put it. The preview's first five pictures open step by step, and the captions say what shows. Its last has the stand in place. |
 | in_a_browser.py | One for each paper | In Chromium, each of the box's sheets prints on one page of the right size, and no ink is in the 7 mm margin but half the width of a cut line. The letters and stars show as pixels, alike on the sheet and in both pictures. It's skipped if there's no Chromium. |

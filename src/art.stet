@@ -295,17 +295,22 @@ fn hem(edit rng: Rng, area: Rect) -> Html {
   Html.join(parts + [cloth.dots(beads, indigo, 18.0)])
 }
 
-// These are for the person who gets the box, who never sees the sheets.
+// These are for the person who gets the box, who never sees the sheets. The open box shows no
+// letter, so only the probe tells them which way up it goes.
 const directions: List<Text> = [
   "Open the box by easing its sides together. Pop up this stand, stars on top,",
   "and set the box over it. Lift off and press flat to hear the probe again.",
+  "To press it flat, hold the box with its windows facing you",
+  "and the probe on your left. Then push its front to your left.",
 ]
 
 const directions_height = 35
+const directions_pitch = 75
 
 // The directions are in the message's own lettering, which is the same size on every machine.
 fn underside(area: Rect) -> Html {
   var parts: List<Html> = [svg.fill(area, indigo)]
+  top = (area.height() - (directions.size - 1) * directions_pitch - directions_height) / 2
   for i, line in directions {
     words = message.parse(line) catch _ { panic("the font has every letter of the directions") }
     var letters = List<Html>(), left = 0, right = 0
@@ -320,7 +325,7 @@ fn underside(area: Rect) -> Html {
     }
 
     parts.push(
-      svg.moved((area.width() - right) / 2, area.height() / 2 - 55 + 75 * i, Html.join(letters))
+      svg.moved((area.width() - right) / 2, top + directions_pitch * i, Html.join(letters))
     )
   }
 
