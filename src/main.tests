@@ -304,6 +304,20 @@ test "a message that can't be made is refused with a reason, and nothing is writ
   })
 }
 
+test "someone with Letter card is sent to Tabloid, unless only A3 will do" with scenarios {
+  (words, larger) = each(
+    ("Congratulations", "tabloid"),
+    ("'Good luck in Australia, Sam'", "tabloid"),
+    ("Donaudampfschiffers", "a3"),
+  )
+
+  with_tool(() => {
+    too_long = "the message doesn't fit on Letter with windows that can be cut by hand"
+    expect run_command("{words} --paper letter")
+      == refusal("{too_long}. Shorten it, or use --paper {larger}")
+  })
+}
+
 test "a character that's invisible, or looks like a letter, is refused by its number"
     with scenarios {
   with_tool(() => {
