@@ -22,6 +22,8 @@ None.
 ## Other rules
 - "A few words" is as much as the paper holds with windows that can be cut by hand. A longer message
   is refused, and never shrunk further or cut short.
+- That refusal names the first of A4, Letter, A3 and Tabloid that the message fits on. On Letter, it
+  tries Tabloid first.
 - "Straight on" means square to the face, as from across a room. From the side, or from close up, one
   can peek behind the face and find letters in the open box.
 - The box has no latch. On its stand it can't lean more than 3 mm either way, with all the play taken

@@ -126,7 +126,10 @@ fn name_of(character: Str) -> Text {
 
 fn why_too_long(words: Message, paper: Paper) -> Text {
   problem = "the message doesn't fit on {paper.title} with windows that can be cut by hand"
-  for other in Paper.all {
+
+  // Where Letter card is sold, Tabloid is easier to buy than A4 or A3.
+  others: List<Paper> = if paper is :letter { [:tabloid, :a4, :a3] } else { Paper.all }
+  for other in others {
     _ = layout.arrange(words, other) catch _ { continue }
     return "{problem}. Shorten it, or use --paper {other.name}"
   }
