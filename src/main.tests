@@ -63,6 +63,13 @@ test "it gives the box's size, open and flat, on every paper" with scenarios {
       "390 x 272",
       "rover on A3",
     ),
+    (
+      "'I ♥ Grandma always x o x o' --paper letter",
+      "I ♥ GRANDMA ALWAYS X O X O",
+      "219 x 190 x 30",
+      "249 x 190",
+      "box on Letter",
+    ),
     ("♥ --paper tabloid", "♥", "315 x 254 x 86", "401 x 254", "box on Tabloid"),
     ("Unforgettable -o old", "UNFORGETTABLE", "208 x 186 x 59", "267 x 186", "old on A4"),
     (
@@ -85,6 +92,14 @@ test "it gives the box's size, open and flat, on every paper" with scenarios {
 
         """,
     }
+  })
+}
+
+test "20 letters fit on Letter, even with two long words among many short ones" with scenarios {
+  with_tool(() => {
+    ended = run_command("'I ♥ Grandma always x o x o x' --paper letter")
+    expect ended.exit_code == 0 and ended.stdout.starts_with("I ♥ GRANDMA ALWAYS X O X O X\n")
+    expect ended.stdout.contains("it is 249 x 190 mm.")
   })
 }
 

@@ -23,6 +23,7 @@ CASES = [
     ("¡ADIÓS, ÇA & ♥!", "a4"),
     ("UNFORGETTABLE", "a4"),
     ("THANK YOU FOR LISTENING", "letter"),
+    ("I ♥ GRANDMA ALWAYS X O X O X", "letter"),
     ("REMEMBER ME TO THE PALE BLUE DOT", "a4"),
     ("MY BATTERY IS LOW AND IT'S GETTING DARK", "a3"),
     ("SO LONG AND THANKS FOR ALL THE FISH, SEE YOU OUT THERE", "a3"),
