@@ -86,3 +86,83 @@ test "a message is spelled exactly or refused, and a short one is never refused"
   expect read_flat(design) == text
   expect design.plan.slots.map(slot => slot.glyph.text).join("") == words.join("")
 }
+
+// The tightest messages have many spaces, and a few long words that can't be wrapped.
+// slow/every_short_message.sh raises this, to try every split.
+const most_long_words = 2
+
+// The sizes of the words, in each way to split up to 20 letters into words of up to 8.
+fn short_splits() -> List<List<Int>> {
+  var by_total: List<List<List<Int>>> = [[[]]]
+  for total in 1..=20 {
+    var splits = List<List<Int>>()
+    for last in 1..=min(total, 8) {
+      for start in by_total[total - last] { splits.push(start + [last]) }
+    }
+
+    by_total.push(splits.filter(sizes => sizes.count(size => size > 1) <= most_long_words))
+  }
+
+  by_total[1..].flat_map(splits => splits)
+}
+
+// A layout only looks at a letter's width, and one with no strokes is quick to copy.
+fn blank_word(size: Int, width: Int) -> Word {
+  List.filled(size, font.Glyph { text: "", width, strokes: [], accent: [] })
+}
+
+fn plan_with_width(width: Int, rings: [Ring], shape: Shape) -> Plan? {
+  blank_rings = rings.map(ring => {
+    Ring { ..ring, words: ring.words.map(word => blank_word(word.size, width)) }
+  })
+
+  slots = try place_stars(shape, place_letters(blank_rings, smallest_unit, shape), smallest_unit)
+  Plan.approve(blank_rings.flat_map(ring => ring.words), shape, slots)
+}
+
+// A narrower letter has less ink and a longer window, and nothing else differs. So the worst mix is
+// a wide letter among narrow ones: it has to miss their windows, and keep the star that they push
+// left.
+fn suits_any_letters(rings: [Ring], shape: Shape) -> Bool {
+  wide = plan_with_width(font.max_ink_width, rings, shape) else return false
+  narrow = plan_with_width(font.pen_width, rings, shape) else return false
+  for i, slot in wide.slots {
+    if narrow.slots[i].star.left < slot.window.left + margin * smallest_unit { return false }
+    track = Rect {
+      ..slot.ink,
+      left: slot.ink.left - plan.slack,
+      right: slot.ink.right + shape.depth,
+    }
+
+    for j, other in narrow.slots {
+      if i != j and track.overlaps(other.window) { return false }
+    }
+  }
+
+  true
+}
+
+// Whether one of the layouts that `arrange` tries will be approved, whichever letters the words
+// have.
+fn always_fits(words: Message, paper: Paper) -> Bool {
+  for lines in ways_to_wrap(words).reversed() {
+    for depth in fold.min_depth..=paper.max_depth() by 10 {
+      shape = paper.shape(depth)
+      if step(shape, smallest_unit, letter_count(words)) < plan.min_step { continue }
+      rings = space_rings(lines, smallest_unit, shape) else continue
+      if suits_any_letters(rings, shape) { return true }
+    }
+  }
+
+  false
+}
+
+test "every short message fits on every paper, whichever letters it has" {
+  set_time_limit(10m)
+  paper = each(Paper.all)
+  refused = short_splits().filter(sizes => {
+    not always_fits(sizes.map(size => blank_word(size, font.max_ink_width)), paper)
+  })
+
+  expect refused == []
+}
