@@ -18,6 +18,7 @@ None.
     place, and nothing else.
 12. The four sheets and the two pictures are the same with `--cuts` as without it.
 13. In a folder that has no box's sheets, a run never replaces my own preview.svg or opening.svg.
+14. Any message of up to 20 letters, in words of up to 8, makes a box on every paper.
 
 ## Other rules
 - "A few words" is as much as the paper holds with windows that can be cut by hand. A longer message
@@ -48,7 +49,8 @@ None.
 - A punctuation mark counts as a letter, and has a window. Curly apostrophes, long dashes and an
   ellipsis become their plain forms. Any other character that the font lacks is refused, with its
   Unicode number unless it's plain ASCII.
-- The box's depth and the letters' size, from 7 mm to 25 mm, are chosen to suit the message.
+- The box's depth and the letters' size, from 7 mm to 25 mm, are chosen to suit the message. Where
+  rule 14 needs it, and only there, words may curve a little further round their rings.
 - The same message on the same paper always gives the same files.
 - face-cuts.svg has a page the size of sheet 1's, and only closed lines on it, which are black, 0.1 mm
   wide and unfilled. The letters' windows come in reading order, then the porthole, and last the

@@ -97,10 +97,12 @@ check has these properties, seen straight on (src/plan.stet):
 - Every window, the porthole too, is at least 10 mm each way, 3 mm from any other and 10 mm from the
   edge.
 
-**Only tested.** A program that refused every message would keep all of the above, so it's tested,
-on samples, that messages of up to 20 letters, in words of up to 8, fit. REVIEWS.md has one that doesn't
-on Letter. Tests also check that what you typed becomes the right letters, that their ink stays in its
-rectangles, that the windows are in reading order, and that the probe shows in its porthole.
+**Only tested.** A program that refused every message would keep all of the above, so it's tested that
+messages of up to 20 letters, in words of up to 8, fit on all four papers. slow/every_short_message.sh
+tries every way to split one into words, with the widest letters, the narrowest and the worst mix of
+them. The other tests try the tightest splits, and samples. Tests also check that what you typed becomes
+the right letters, that their ink stays in its rectangles, that the windows are in reading order, and
+that the probe shows in its porthole.
 
 It's tested that a kill, a power cut, a failing disk or a second run never leaves
 files of two boxes in one folder, even one that held an older box of five, or a face-cuts.svg. That
@@ -109,10 +111,10 @@ scripts in test/ look at the files themselves:
 
 | Script | Messages | What it checks |
 |-|-|-|
-| build_from_sheets.py | 12 fixed, 48 generated | It measures the sheets, folds them through 361 angles and looks in. The ink has to match the pictures in test/letters.txt, stand out from the sky, and read down the rings with its spaces. It also checks the glue marks, the creases' dashes, the page size and the 50 mm rule. |
-| stand_from_sheets.py | 17 fixed, 24 generated | It measures the stand, folds it through 181 angles and sets the box on it. It finds the greatest lean by search, which is 2.9 mm, and looks for letters at that lean. The floor has to be night sky and the brims cloth, and the directions at least 3 mm tall and facing the shelf. Held and pressed as they say, the box has to show its message. |
-| cuts_from_sheet.py | 12 fixed, 24 generated | face-cuts.svg has sheet 1's page and exactly its cuts, each once and in order, and nothing else. The printed count is right, and the other six files are the same byte for byte. |
-| compare_pictures.py | 18 fixed, 24 generated | preview.svg and opening.svg have the sheets' art and windows, with each panel where the folded sheets put it. The preview's first five pictures open step by step, and the captions say what shows. Its last has the stand in place. |
+| build_from_sheets.py | 13 fixed, 48 generated | It measures the sheets, folds them through 361 angles and looks in. The ink has to match the pictures in test/letters.txt, stand out from the sky, and read down the rings with its spaces. It also checks the glue marks, the creases' dashes, the page size and the 50 mm rule. |
+| stand_from_sheets.py | 18 fixed, 24 generated | It measures the stand, folds it through 181 angles and sets the box on it. It finds the greatest lean by search, which is 2.9 mm, and looks for letters at that lean. The floor has to be night sky and the brims cloth, and the directions at least 3 mm tall and facing the shelf. Held and pressed as they say, the box has to show its message. |
+| cuts_from_sheet.py | 13 fixed, 24 generated | face-cuts.svg has sheet 1's page and exactly its cuts, each once and in order, and nothing else. The printed count is right, and the other six files are the same byte for byte. |
+| compare_pictures.py | 19 fixed, 24 generated | preview.svg and opening.svg have the sheets' art and windows, with each panel where the folded sheets put it. The preview's first five pictures open step by step, and the captions say what shows. Its last has the stand in place. |
 | in_a_browser.py | One for each paper | In Chromium, each of the box's sheets prints on one page of the right size, and no ink is in the 7 mm margin but half the width of a cut line. The letters and stars show as pixels, alike on the sheet and in both pictures. It's skipped if there's no Chromium. |
 | stand_in_a_browser.py | One for each paper | The same printing and margins for the stand's sheet, and that its text is clear of the stand and the caption. |
 

@@ -18,6 +18,13 @@ const margin = 3
 const window_height = font.ink_height + 2 * margin
 const half_letter = font.max_ink_width / 2
 
+// A ring's least radius, in tenths of how far its words reach above and below the middle. A word
+// that went far round its ring would be hard to read, so a tight curve is the last resort.
+table Curve | least_radius: Int {
+  gentle    | 13
+  tight     | 12
+}
+
 pub data Ring { radius: Int, words: List<Word> }
 
 pub type Design {
@@ -43,16 +50,32 @@ pub fn arrange(words: Message, paper: Paper) -> Design {
   // Each letter needs its own moment to leave. This spares a very long message the search.
   if letter_count(words) * plan.min_step > paper.max_depth() { fail TooLong {} }
 
+  for curve in curves_for(words) {
+    if best_design(words, curve, paper) is some(design) { return design }
+  }
+
+  fail TooLong {}
+}
+
+// A short message has to fit on every paper, even if that takes a tight curve.
+fn curves_for(words: Message) -> List<Curve> {
+  is_short = letter_count(words) <= 20 and words.all(word => word.size <= 8)
+  if is_short { [:gentle, :tight] } else { [:gentle] }
+}
+
+fn best_design(words: Message, curve: Curve, paper: Paper) -> Design? {
+  claim if result is some(design) { is_for(design, words, paper) }
+
   var designs = List<Design>()
   for lines in ways_to_wrap(words) {
     invariant every design in designs { is_for(design, words, paper) }
 
     for unit in smallest_unit..=largest_unit {
-      if deepest_design(words, lines, unit, paper) is some(design) { designs.push(design) }
+      if deepest_design(words, lines, unit, curve, paper) is some(design) { designs.push(design) }
     }
   }
 
-  designs.max_by(design => merit(design)) else fail TooLong {}
+  designs.max_by(design => merit(design))
 }
 
 // Large letters, a clear pause between their exits and a ring for each word all compete for width.
@@ -85,12 +108,18 @@ fn ways_to_wrap(words: Message) -> List<List<List<Word>>> {
   ways
 }
 
-fn deepest_design(words: Message, lines: [List<Word>], unit: Int, paper: Paper) -> Design? {
+fn deepest_design(
+  words: Message,
+  lines: [List<Word>],
+  unit: Int,
+  curve: Curve,
+  paper: Paper,
+) -> Design? {
   claim if result is some(design) { is_for(design, words, paper) }
 
   for millimetres in reverse fold.min_depth / 10..paper.max_depth() / 10 + 1 {
     shape = paper.shape(millimetres * 10)
-    rings = space_rings(lines, unit, shape) else continue
+    rings = space_rings(lines, unit, curve, shape) else continue
     slots = place_stars(shape, place_letters(rings, unit, shape), unit) else continue
     if Plan.approve(words, shape, slots) is some(approved) {
       return Design { paper, plan: approved, rings, unit }
@@ -107,7 +136,7 @@ fn reach(line: [Word], unit: Int) -> Int { (half_lanes(line) - 2) * lane_height(
 
 // Spreads the rings over the face, far enough apart that an open box hides the letters between
 // them. Returns none if there isn't room.
-fn space_rings(lines: [List<Word>], unit: Int, shape: Shape) -> List<Ring>? {
+fn space_rings(lines: [List<Word>], unit: Int, curve: Curve, shape: Shape) -> List<Ring>? {
   (x, y) = plan.beacon(shape)
   if lines.any(line => reach(line, unit) + window_height / 2 * unit > y - plan.frame) {
     return none
@@ -118,10 +147,9 @@ fn space_rings(lines: [List<Word>], unit: Int, shape: Shape) -> List<Ring>? {
   above = plan.porthole_radius + font.ink_height / 2 * unit
   clear_of_porthole = (beside * beside + above * above).isqrt() + 1
 
-  // A word that went far round its ring would be hard to read, so the ring is made wider.
   var radii = List<Int>(), least = clear_of_porthole
   for line in lines {
-    radius = max(least, reach(line, unit) * 13 / 10)
+    radius = max(least, reach(line, unit) * curve.least_radius / 10)
     radii.push(radius)
     least = radius + hiding_room + (half_letter + margin + 1) * unit
   }

@@ -43,6 +43,7 @@ test "real farewells fit on every paper" {
     "IT'S GETTING DARK",
     "THANK YOU FOR LISTENING",
     "DON'T WAIT UP FOR ME",
+    "I ♥ GRANDMA ALWAYS X O X O X",
   )
 
   expect read_flat(design_for(text, each(Paper.all))) == text
@@ -144,12 +145,12 @@ fn suits_any_letters(rings: [Ring], shape: Shape) -> Bool {
 
 // Whether one of the layouts that `arrange` tries will be approved, whichever letters the words
 // have.
-fn always_fits(words: Message, paper: Paper) -> Bool {
+fn always_fits(words: Message, curve: Curve, paper: Paper) -> Bool {
   for lines in ways_to_wrap(words).reversed() {
     for depth in fold.min_depth..=paper.max_depth() by 10 {
       shape = paper.shape(depth)
       if step(shape, smallest_unit, letter_count(words)) < plan.min_step { continue }
-      rings = space_rings(lines, smallest_unit, shape) else continue
+      rings = space_rings(lines, smallest_unit, curve, shape) else continue
       if suits_any_letters(rings, shape) { return true }
     }
   }
@@ -161,7 +162,8 @@ test "every short message fits on every paper, whichever letters it has" {
   set_time_limit(10m)
   paper = each(Paper.all)
   refused = short_splits().filter(sizes => {
-    not always_fits(sizes.map(size => blank_word(size, font.max_ink_width)), paper)
+    words: Message = sizes.map(size => blank_word(size, font.max_ink_width))
+    not curves_for(words).any(curve => always_fits(words, curve, paper))
   })
 
   expect refused == []
