@@ -51,6 +51,8 @@ None.
   Unicode number unless it's plain ASCII.
 - The box's depth and the letters' size, from 7 mm to 25 mm, are chosen to suit the message. Where
   rule 14 needs it, and only there, words may curve a little further round their rings.
+- Each of the preview's captions is one line under its own picture. A long one is set smaller, so that
+  it's no wider than that picture.
 - The same message on the same paper always gives the same files.
 - face-cuts.svg has a page the size of sheet 1's, and only closed lines on it, which are black, 0.1 mm
   wide and unfilled. The letters' windows come in reading order, then the porthole, and last the

@@ -106,7 +106,7 @@ that the probe shows in its porthole.
 
 It's tested that a kill, a power cut, a failing disk or a second run never leaves
 files of two boxes in one folder, even one that held an older box of five, or a face-cuts.svg. That
-the machine's cuts are sheet 1's, and that `--cuts` changes no other file, are only tested too. Six
+the machine's cuts are sheet 1's, and that `--cuts` changes no other file, are only tested too. Seven
 scripts in test/ look at the files themselves:
 
 | Script | Messages | What it checks |
@@ -117,9 +117,10 @@ scripts in test/ look at the files themselves:
 | compare_pictures.py | 19 fixed, 24 generated | preview.svg and opening.svg have the sheets' art and windows, with each panel where the folded sheets put it. The preview's first five pictures open step by step, and the captions say what shows. Its last has the stand in place. |
 | in_a_browser.py | One for each paper | In Chromium, each of the box's sheets prints on one page of the right size, and no ink is in the 7 mm margin but half the width of a cut line. The letters and stars show as pixels, alike on the sheet and in both pictures. It's skipped if there's no Chromium. |
 | stand_in_a_browser.py | One for each paper | The same printing and margins for the stand's sheet, and that its text is clear of the stand and the caption. |
+| captions_in_a_browser.py | 66 fixed, 16 generated | In two fonts, each of the preview's captions is under its own picture, inside the page, clear of the others and over half the usual size. The fixed messages include a long one of each character. For five, it also looks for any part of a picture behind a caption. |
 
 **Neither.** Nobody has yet built one from real card, so its spring, and any bowing of the face, are
 untried. Nor has face-cuts.svg been given to a real machine, and it has no marks for lining the print
 up with the blade. Nothing checks that the instructions are clear, or their two small diagrams. The two
-pictures leave out tabs A and B, the jacket and the crease lines. The sheets' captions and instructions
-use your computer's font, and are only measured in that of the one that runs the tests.
+pictures leave out tabs A and B, the jacket and the crease lines. The captions, and the sheets' instructions,
+use your computer's font, and are only measured in those of the one that runs the tests.

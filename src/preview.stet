@@ -1,5 +1,6 @@
 // Pictures of the finished box, folded from the same panels that the sheets print.
 import markup
+import unicode
 import ./art
 import ./fold { Panel, Shape }
 import ./layout { Design }
@@ -62,13 +63,30 @@ pub fn stages(design: Design) -> Text {
   var parts: List<Html> = [svg.fill(page, wall_color), panels(design, stand_far_to_near)]
   for i, (view, caption) in frames {
     baseline = shape.height + (if view.has_stand { 260 } else { 210 })  // This clears the brim.
-    label = svg.text(0, baseline, 100, caption_color, caption)
+    size = caption_size(caption, shape.width + view.offset)
+    label = svg.text(0, baseline, size, caption_color, caption)
     parts.push(
       svg.moved(border + i % 3 * width, border + i / 3 * height, "{box(shape, view)}{label}")
     )
   }
 
   svg.picture(design.text(), page.width(), page.height(), parts)
+}
+
+// A caption is made smaller if it could otherwise be wider than its picture.
+fn caption_size(caption: Str, room: Int) -> Int {
+  width = unicode.nfd(caption).char_list().sum(character => most_width(character))
+  if width <= room { 100 } else { 100 * room / width }
+}
+
+// The viewer chooses the font. At a size of 100, no common one has a character wider than this.
+table most_width(character: Char) -> Int {
+  '\u{300}'..='\u{36f}'    => 0  // An accent.
+  ' '                      => 36
+  'M' or 'W' or 'm' or 'w' => 100
+  'a'..='z'                => 65
+  '♥' or '❤'               => 130  // It may be drawn as an emoji.
+  else                     => 80
 }
 
 // Three moments between flat and open, with some of the message still showing in each.

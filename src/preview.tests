@@ -39,3 +39,7 @@ test "only the last of the stages has the stand, and the animation has none" {
   expect frames[..6].map(frame => frame.count("href='#stand")) == [0, 0, 0, 0, 0, 3]
   expect not animation(design).contains("stand")
 }
+
+test "an everyday message's captions are all full size" {
+  expect stages(design_for(each("x", "Good luck in Australia, Sam"))).count(`font-size="100"`) == 6
+}
