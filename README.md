@@ -104,6 +104,9 @@ them. The other tests try the tightest splits, and samples. Tests also check tha
 the right letters, that their ink stays in its rectangles, that the windows are in reading order, and
 that the probe shows in its porthole.
 
+It's proved that a run looks for pictures of your own before it saves its files or removes the old ones.
+That it then knows yours from its own, and spares them, is only tested.
+
 It's tested that a kill, a power cut, a failing disk or a second run never leaves
 files of two boxes in one folder, even one that held an older box of five, or a face-cuts.svg. That
 the machine's cuts are sheet 1's, and that `--cuts` changes no other file, are only tested too. Seven
