@@ -4,6 +4,7 @@ import file_changes
 import file_trees
 import io
 import system
+import ./box_file { BoxFile, Drawings }
 import ./layout { Design }
 import ./message { Message }
 import ./paper { Paper }
@@ -35,9 +36,6 @@ claim before file_changes.save_many(_) { spare_own_pictures returned _ }
 
 const bad_message: u8 = 1
 const write_failed: u8 = 3
-const cuts_name = "face-cuts.svg"
-const sheet_names: List<Text> = ["1-face.svg", "2-sky.svg", "3-probe.svg", "4-stand.svg"]
-const picture_names: List<Text> = ["preview.svg", "opening.svg"]
 
 type OwnPicture { path: Text }
 
@@ -47,48 +45,45 @@ OwnPicture is Shown {
   }
 }
 
-fn drawings(design: Design) -> List<(Text, Text)> {
-  [
-    (sheet_names[0], sheets.face(design)),
-    (sheet_names[1], sheets.sky(design)),
-    (sheet_names[2], sheets.probe(design)),
-    (sheet_names[3], sheets.the_stand(design)),
-    (picture_names[0], preview.stages(design)),
-    (picture_names[1], preview.animation(design)),
-  ]
-}
-
 fn save(design: Design, folder: Path, with_cuts: Bool) {
-  var files = drawings(design)
-  if with_cuts { files.push((cuts_name, sheets.for_a_machine(design))) }
-  replace_together(folder, files)
+  replace_together(folder, box_file.drawings(design, with_cuts))
 }
 
-// Sheets from two boxes look alike and don't fit together, so the old files all go before any new
+// The old sheets go last. If a run is cut short, they tell the next one that the pictures beside
+// them are a box's.
+const removal_order: List<BoxFile> = BoxFile.all.reversed()
+
+pub proof fn the_sheets_go_last(earlier: Size, later: Size) {
+  require earlier < later < removal_order.size
+  claim if removal_order[earlier].kind is :sheet { removal_order[later].kind is :sheet }
+}
+
+// Files from two boxes look alike and don't fit together, so the old files all go before any new
 // one takes its name. The new ones are written first, so that a full disk leaves the old box.
-fn replace_together(path: Path, files: [(Text, Text)]) {
+fn replace_together(path: Path, drawings: Drawings) {
   folder = io.Folder.open_or_create(path)
   _lock = folder.lock()
   spare_own_pictures(folder)
   file_changes.save_many(batch => {
-    for (name, contents) in files {
-      batch.stage(folder, name, file_changes.SaveOptions { mode: 0o666 }, add => add(contents))
+    options = file_changes.SaveOptions { mode: 0o666 }
+    for file, svg in drawings {
+      batch.stage(folder, file.file_name, options, add => add(svg))
     }
 
-    if not files.any(((name, _)) => name == cuts_name) { remove_cuts(folder) }
-
-    // The sheets go last, so that the next run still knows what's left for a box.
-    for (name, _) in reverse files { folder.remove(name) }
+    for file in removal_order {
+      if drawings.has(file) { folder.remove(file.file_name) } else { remove_leftover(folder, file) }
+    }
   })
 }
 
 // The pictures have common names, so where there's no sheet they may well be the user's.
 fn spare_own_pictures(folder: io.Folder) {
-  for name in sheet_names {
-    if folder.stat(name) is some(found) and found.kind is not :folder { return }
+  for sheet in box_file.of_kind(:sheet) {
+    if folder.stat(sheet.file_name) is some(found) and found.kind is not :folder { return }
   }
 
-  for name in picture_names {
+  for picture in box_file.of_kind(:picture) {
+    name = picture.file_name
     found = folder.stat(name) else continue
     is_ours = found.kind is :file
       and folder.open(name).reader(max_bytes: preview.mark_within).read_all().contains(preview.mark)
@@ -96,12 +91,12 @@ fn spare_own_pictures(folder: io.Folder) {
   }
 }
 
-// An old box's cuts would ruin the new face, so they go even when there are no new ones. So does
-// any draft of them that a killed run left, which otherwise only their next save would tidy up.
-fn remove_cuts(folder: io.Folder) {
+// Removes a file that the new box lacks, as an old box's cuts would ruin the new face. Any draft of
+// it that a killed run left goes too, which otherwise only its next save would tidy up.
+fn remove_leftover(folder: io.Folder, file: BoxFile) {
   for name in folder.list_names() {
-    is_draft = name.starts_with(".{cuts_name}.") and file_trees.is_unfinished(name)
-    if name != cuts_name and not is_draft { continue }
+    is_draft = name.starts_with(".{file.file_name}.") and file_trees.is_unfinished(name)
+    if name != file.file_name and not is_draft { continue }
     if folder.stat(name) is some(found) and found.kind is not :folder { folder.remove(name) }
   }
 }
@@ -162,9 +157,11 @@ fn main() -> u8 {
   Console.print(
     "Print the four sheets in {options.out?.text() else "box"} on {options.paper.title} card at 100%."
   )
-  Console.print("To see it first, open preview.svg or opening.svg.")
+  pictures = box_file.of_kind(:picture).map(picture => picture.file_name)
+  Console.print("To see it first, open {pictures.join(" or ")}.")
   if options.cuts {
-    Console.print("{cuts_name} has {sheets.face_cuts(design).size} cuts, for a cutting machine.")
+    count = sheets.face_cuts(design).size
+    Console.print("{BoxFile.cuts.file_name} has {count} cuts, for a cutting machine.")
   }
 
   0

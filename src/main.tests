@@ -413,8 +413,11 @@ test "two runs at once leave the cuts only with their own box" with scenarios {
 
 const most_changes = 60
 
-fn stand_ins(files: [Text], contents: Str) -> List<(Text, Text)> {
-  files.map(name => (name, contents))
+fn stand_ins(file_names: [Text], contents: Str) -> Drawings {
+  Map.of(file_names, name => {
+    file = BoxFile.all.first_where(file => file.file_name == name) else panic("a box has this file")
+    (file, copy contents)
+  })
 }
 
 // Drawing is too slow for the simulation above to try every fault, and this draws nothing.
