@@ -1,4 +1,6 @@
 // What the tests of a run and its folder share.
+import server/scenarios
+import ./main
 
 // The files' names are written out again here, so that a slip in src/box_file fails a test.
 pub const names: List<Text> = [
@@ -7,7 +9,7 @@ pub const names: List<Text> = [
 
 pub const names_with_cuts: List<Text> = names + ["face-cuts.svg"]
 
-pub fn older_names() -> List<Text> { names.filter(name => name != "4-stand.svg") }
-
-pub const my_cat =
-  `<svg xmlns="http://www.w3.org/2000/svg"><title>My cat</title><circle r="4"/></svg>`
+// Runs a scene in which `run_command` starts the real main, on a simulated machine.
+pub fn with_tool(scene: fn()) {
+  scenarios.run(main.main, autostart: false, files: [("taken", "a file")], scene)
+}
