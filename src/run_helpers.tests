@@ -13,3 +13,21 @@ pub const names_with_cuts: List<Text> = names + ["face-cuts.svg"]
 pub fn with_tool(scene: fn()) {
   scenarios.run(main.main, autostart: false, files: [("taken", "a file")], scene)
 }
+
+// What a run prints when it has made a box, without --cuts.
+pub fn five_lines(
+  words: Str,
+  open: Str,
+  flat: Str,
+  folder: Str = "box",
+  paper: Str = "A4",
+) -> Text {
+  """
+    {words}
+    The box is {open} mm.
+    Flat, with its stand, it is {flat} mm.
+    Print the four sheets in {folder} on {paper} card at 100%.
+    To see it first, open preview.svg or opening.svg.
+
+    """
+}
