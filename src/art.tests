@@ -1,8 +1,5 @@
+import ./design_helpers { design_for }
 import ./paper { Paper }
-
-fn design_for(text: Str, paper: Paper = :a4) -> Design {
-  layout.arrange(message.parse(text), paper)
-}
 
 test "every panel can be drawn, from the largest letters to the smallest" {
   text = each("I", "GOOD NIGHT EARTH", "THANK YOU FOR LISTENING")

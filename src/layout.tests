@@ -1,4 +1,5 @@
-fn design_for(text: Str, paper: Paper = :a4) -> Design { arrange(message.parse(text), paper) }
+import ./design_helpers { design_for }
+
 fn lines_of(design: Design) -> List<Text> { design.rings.map(ring => message.spell(ring.words)) }
 
 // Reads the flat box as a person would: down each ring, with a space wherever there's a wider gap.

@@ -1,6 +1,4 @@
-import ./message
-
-fn design_for(text: Str) -> Design { layout.arrange(message.parse(text), :a4) }
+import ./design_helpers { design_for }
 
 test "the stages show the message being lost from its end" {
   picture = stages(design_for("good night earth"))

@@ -1,6 +1,4 @@
-import ./message
-
-fn design_for(text: Str, size: Paper) -> Design { layout.arrange(message.parse(text), size) }
+import ./design_helpers { design_for }
 
 test "the machine's page has a thin black line for each letter, the porthole and the outline" {
   (text, letters) = each(("I", 1), ("GOOD NIGHT EARTH", 14), ("THANK YOU FOR LISTENING", 20))
