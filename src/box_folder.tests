@@ -2,8 +2,10 @@
 // real main. The others save stand-ins for the drawings, and so are quick enough to try every case.
 import file_details
 import system { FakeDisk }
-import server/scenarios { check_concurrent, main_host, read_file, run_command, write_file }
-import ./run_helpers { names, names_with_cuts, with_tool }
+import server/scenarios {
+  CommandResult, check_concurrent, main_host, read_file, run_command, write_file,
+}
+import ./run_helpers { five_lines, names, names_with_cuts, with_tool }
 
 fn older_names() -> List<Text> { names.filter(name => name != "4-stand.svg") }
 
@@ -132,6 +134,7 @@ test "my own picture stops a run in a folder that has no box" with scenarios {
 
     // A bad message or option is reported first.
     expect run_command("{command} incomprehensibly").exit_code == 1
+    expect run_command("{command} 5µ").stderr.contains("U+00B5")
     expect run_command("{command} --paper a5").exit_code == 2
     expect read_file("{folder}{name}") == my_cat and read_file("{folder}1-face.svg") is none
   })
@@ -147,6 +150,26 @@ test "pictures that the program drew are replaced, even with no sheet beside the
 
     write_file("box/{name}", read_file("old/{name}") else panic("it was just written"))
     expect run_command("bye").exit_code == 0 and is_all_of("new")
+  })
+}
+
+test "a picture that an earlier version drew is replaced, even after a long title" with scenarios {
+  with_tool(() => {
+    title = ["WOW MOM"; 7].join(" ")
+    write_file("left/opening.svg", picture_start.replace("BYE", title))
+    printed = five_lines("ADIEU", "208 x 186 x 59", "267 x 186", "left")
+    expect run_command("adieu -o left") == CommandResult { stdout: printed }
+    expect read_file("left/opening.svg") is some(film) and film.contains("<title>ADIEU</title>")
+  })
+}
+
+test "beside even one sheet, any picture is taken for that box's" with scenarios {
+  with_tool(() => {
+    write_file("art/preview.svg", my_cat)
+    write_file("art/4-stand.svg", "an older box")
+    printed = five_lines("BYE", "208 x 186 x 59", "267 x 186", "art")
+    expect run_command("bye -o art") == CommandResult { stdout: printed }
+    expect read_file("art/preview.svg") is some(stages) and stages.contains("<title>BYE</title>")
   })
 }
 

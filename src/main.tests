@@ -44,6 +44,7 @@ test "it gives the box's size on every paper, and --cuts only adds a file and a 
       15,
     ),
     ("tschüß --cuts", "TSCHÜSS", "208 x 186 x 59", "267 x 186", "box", "A4", 9),
+    ("It’s good—bye… --cuts", "IT'S GOOD-BYE...", "217 x 186 x 50", "267 x 186", "box", "A4", 17),
     ("Bye --paper letter --cuts", "BYE", "194 x 190 x 55", "249 x 190", "box", "Letter", 5),
     (
       "'go dear the journey the' --paper letter --cuts",
@@ -93,9 +94,12 @@ test "it gives the box's size on every paper, and --cuts only adds a file and a 
 
 test "20 letters fit on Letter, even with two long words among many short ones" with scenarios {
   with_tool(() => {
-    ended = run_command("'I ♥ Grandma always x o x o x' --paper letter")
-    expect ended.exit_code == 0 and ended.stdout.starts_with("I ♥ GRANDMA ALWAYS X O X O X\n")
-    expect ended.stdout.contains("it is 249 x 190 mm.")
+    command = "'I ♥ Grandma always x o x o x' --paper letter"
+    printed =
+      five_lines("I ♥ GRANDMA ALWAYS X O X O X", "217 x 190 x 32", "249 x 190", paper: "Letter")
+    expect run_command(command) == CommandResult { stdout: printed }
+    expect run_command("{command} --cuts")
+      == CommandResult { stdout: "{printed}face-cuts.svg has 22 cuts, for a cutting machine.\n" }
   })
 }
 

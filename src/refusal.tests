@@ -32,7 +32,8 @@ test "a message that can't be made is refused with a reason, and nothing is writ
 
 test "a wrong option exits with 2, and a folder that can't be made with 3" with scenarios {
   with_tool(() => {
-    expect run_command("bye --paper a5").exit_code == 2
+    ended = run_command("bye --paper a5")
+    expect ended.exit_code == 2 and ended.stderr.contains("tabloid")
     expect run_command("bye --out taken").exit_code == 3
     expect read_file("taken") == "a file"
   })
@@ -90,6 +91,8 @@ test "someone with Letter card is sent to Tabloid, unless only A3 will do" with 
     too_long = "the message doesn't fit on Letter with windows that can be cut by hand"
     expect run_command("{words} --paper letter")
       == refusal("{too_long}. Shorten it, or use --paper {larger}")
+    expect run_command("{"bye ".repeat(40)}--paper letter")
+      == refusal("{too_long}. Use fewer or shorter words")
   })
 }
 
