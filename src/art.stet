@@ -78,7 +78,7 @@ fn face(edit rng: Rng, design: Design, area: Rect) -> Html {
     cloth.crackle(edit rng, area),
     Html.join(trims),
     printed_stars(edit rng, design, area),
-    window_frames(design),
+    window_frames(outline.windows(design.plan)),
   ])
 }
 
@@ -131,17 +131,17 @@ fn square_in(edit rng: Rng, area: Rect, side: Int) -> Rect {
 
 fn nth_star(n: Int) -> Star { Star.all[n % Star.all.size] }
 
-fn window_frames(design: Design) -> Html {
-  windows = design.plan.slots.map(slot => outline.window(slot.window)).join(" ")
-  porthole = outline.porthole(design.plan.shape)
+fn window_frames(windows: outline.Windows) -> Html {
+  porthole = windows.porthole.path
+  letters = outline.joined(windows.letters)
   Html.join([
     svg.stroke(porthole, indigo, 136.0),
     svg.stroke(porthole, ochre, 112.0),
     svg.stroke(porthole, indigo, 92.0),
     svg.stroke(porthole, orange, 76.0),
     svg.stroke(porthole, cream, 16.0),
-    svg.stroke(windows, indigo, 30.0),
-    svg.stroke(windows, ochre, 15.0),
+    svg.stroke(letters, indigo, 30.0),
+    svg.stroke(letters, ochre, 15.0),
   ])
 }
 

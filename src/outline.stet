@@ -1,6 +1,6 @@
 // The lines that the knife follows, measured from each panel's top left corner.
 import ./fold { Panel, Shape }
-import ./plan
+import ./plan { Plan }
 import ./rect { Rect }
 
 pub const tab_taper = 80
@@ -41,16 +41,36 @@ pub fn corners(shape: Shape, panels: [Panel]) -> List<(Int, Int)> {
   top + top.reversed().map(((x, y)) => (x, height - y))
 }
 
-pub fn window(area: Rect) -> Text {
-  "M{area.left} {area.top} H{area.right} V{area.bottom} H{area.left} Z"
+// A hole in the face: the closed path round it, and the rectangle that it just fits in.
+pub data Window { path: Text, bounds: Rect }
+
+// All the holes in the face. The letters' are in reading order.
+pub data Windows { porthole: Window, letters: List<Window> }
+
+pub fn windows(approved: Plan) -> Windows {
+  Windows {
+    porthole: porthole(approved.shape),
+    letters: approved.slots.map(slot => rectangle(slot.window)),
+  }
+}
+
+pub fn Windows.all(self) -> List<Window> { [@porthole] + @letters }
+
+// One path that goes round each of these windows.
+pub fn joined(holes: [Window]) -> Text { holes.map(hole => hole.path[..]).join(" ") }
+
+fn rectangle(area: Rect) -> Window {
+  path = "M{area.left} {area.top} H{area.right} V{area.bottom} H{area.left} Z"
+  Window { path, bounds: area }
 }
 
 // The porthole is round at the end where the probe starts.
-pub fn porthole(shape: Shape) -> Text {
+fn porthole(shape: Shape) -> Window {
   area = plan.porthole(shape)
   radius = plan.porthole_radius
   x = area.right - radius
-  "M{area.left} {area.top} H{x} A{radius} {radius} 0 0 1 {x} {area.bottom} H{area.left} Z"
+  path = "M{area.left} {area.top} H{x} A{radius} {radius} 0 0 1 {x} {area.bottom} H{area.left} Z"
+  Window { path, bounds: area }
 }
 
 test "the whole probe shows in its porthole, flat and open" (shape: Shape) {

@@ -180,9 +180,8 @@ fn panels(design: Design, stand_parts: [Part]) -> Html {
 }
 
 fn pierced_face(design: Design) -> Text {
-  shape = design.plan.shape
-  windows = design.plan.slots.map(slot => outline.window(slot.window)).join(" ")
-  "{svg.polygon(outline.corners(shape, [:face]))} {outline.porthole(shape)} {windows}"
+  edge = svg.polygon(outline.corners(design.plan.shape, [:face]))
+  "{edge} {outline.joined(outline.windows(design.plan).all())}"
 }
 
 fn top_of(shape: Shape, panel: Panel) -> Int { (shape.height - shape.height_of(panel)) / 2 }

@@ -4,9 +4,8 @@ import ./art
 import ./cloth
 import ./fold { Fold, Panel, Shape }
 import ./layout { Design }
-import ./outline
+import ./outline { Window }
 import ./paper { Paper }
-import ./plan
 import ./rect { Rect }
 import ./stand { Part }
 import ./svg
@@ -25,9 +24,10 @@ pub data Cut { left: Int, top: Int, path: Text }
 pub fn face_cuts(design: Design) -> List<Cut> {
   shape = design.plan.shape
   (left, top) = (paper.margin, paper.margin)
-  holes = design.plan.slots.map(slot => outline.window(slot.window)) + [outline.porthole(shape)]
+  windows = outline.windows(design.plan)
+  holes = windows.letters + [windows.porthole]
   edge = svg.polygon(outline.corners(shape, strip_from(:left_tab)))
-  holes.map(path => Cut { left: left + shape.width_of(:left_tab), top, path })
+  holes.map(hole => Cut { left: left + shape.width_of(:left_tab), top, path: hole.path })
     + [Cut { left, top, path: edge }]
 }
 
@@ -296,7 +296,10 @@ fn printed_side(design: Design, panel: Panel) -> Html {
     }
   }
 
-  if panel is :face { parts.push(windows(design)) }
+  if panel is :face {
+    parts += outline.windows(design.plan).all().map(hole => crossed_out(hole))
+  }
+
   Html.join(parts)
 }
 
@@ -334,17 +337,11 @@ fn crease(kind: Fold, start: (Int, Int), end: (Int, Int), tick: Str) -> Html {
     """
 }
 
-fn windows(design: Design) -> Html {
-  shape = design.plan.shape
-  var cuts: List<Html> = [window(outline.porthole(shape), plan.porthole(shape))]
-  for slot in design.plan.slots { cuts.push(window(outline.window(slot.window), slot.window)) }
-  Html.join(cuts)
-}
-
-fn window(path: Str, bounds: Rect) -> Html {
+fn crossed_out(window: Window) -> Html {
+  bounds = window.bounds
   (x, y) = (bounds.left + bounds.width() / 2, bounds.top + bounds.height() / 2)
   """
-    <path class="window" d="{path}" fill="#ffffff" stroke="{pencil}" stroke-width="2"/>
+    <path class="window" d="{window.path}" fill="#ffffff" stroke="{pencil}" stroke-width="2"/>
     {svg.stroke("M{x - 20} {y - 20} l40 40 m0 -40 l-40 40", "#999999", 2.0)}
     """
 }
