@@ -13,8 +13,11 @@ import ./svg
 const pencil = "#222222"
 const glue_color = "#ece7dc"
 
+// Sheet 1 has just this piece. The machine's cuts are measured from it too.
+const face_piece = Piece { first: :left_tab, left: paper.margin, top: paper.margin }
+
 pub fn face(design: Design) -> Text {
-  sheet(design, 1, "the face", [piece(design, :left_tab, paper.margin, paper.margin)])
+  sheet(design, 1, "the face", [box_piece(design, face_piece)])
 }
 
 // A closed line, measured from a place on the sheet.
@@ -23,12 +26,14 @@ pub data Cut { left: Int, top: Int, path: Text }
 // What's cut on sheet 1. The outline is last, so that the card is held while the windows are cut.
 pub fn face_cuts(design: Design) -> List<Cut> {
   shape = design.plan.shape
-  (left, top) = (paper.margin, paper.margin)
   windows = outline.windows(design.plan)
-  holes = windows.letters + [windows.porthole]
-  edge = svg.polygon(outline.corners(shape, strip_from(:left_tab)))
-  holes.map(hole => Cut { left: left + shape.width_of(:left_tab), top, path: hole.path })
-    + [Cut { left, top, path: edge }]
+  face_left = face_piece.left_of(shape, :face)
+  holes = (windows.letters + [windows.porthole]).map(hole => {
+    Cut { left: face_left, top: face_piece.top, path: hole.path }
+  })
+
+  edge = svg.polygon(face_piece.corners(shape))
+  holes + [Cut { left: face_piece.left, top: face_piece.top, path: edge }]
 }
 
 // A cutting machine follows every line that it's given, so this page has no caption or rule.
@@ -41,23 +46,24 @@ pub fn for_a_machine(design: Design) -> Text {
 }
 
 pub fn sky(design: Design) -> Text {
-  left = paper.margin + fold.tab_width
-  sheet(design, 2, "the sky", [piece(design, :left_wall, left, paper.margin)])
+  piece = Piece { first: :left_wall, left: paper.margin + fold.tab_width, top: paper.margin }
+  sheet(design, 2, "the sky", [box_piece(design, piece)])
 }
 
 pub fn probe(design: Design) -> Text {
   shape = design.plan.shape
   left = paper.margin + shape.depth + 100
-  strut_end = left + width_from(shape, :wall_foot)
+  strut = Piece { first: :wall_foot, left, top: 260 }
+  strut_end = left + strut.width(shape)
   probe_left = strut_end + 200
   sheet(design, 3, "the probe", [
-    piece(design, :jacket, paper.margin, paper.margin),
+    box_piece(design, Piece { first: :jacket, left: paper.margin, top: paper.margin }),
     svg.text(left - 100, paper.margin + 40, 36, pencil, "F: the jacket"),
-    piece(design, :wall_foot, left, 260),
+    box_piece(design, strut),
     svg.text(left + fold.tab_width / 2, 245, 36, pencil, Panel.wall_foot.letter, :middle),
     svg.text(strut_end - fold.tab_width / 2, 245, 36, pencil, Panel.sky_foot.letter, :middle),
     svg.text((left + strut_end) / 2, 450, 36, pencil, "the strut", :middle),
-    piece(design, :probe, probe_left, 180),
+    box_piece(design, Piece { first: :probe, left: probe_left, top: 180 }),
     svg.text(probe_left + fold.probe_size + 40, 330, 36, pencil, "E: the probe"),
     svg.moved(left, 620, instructions()),
     svg.moved(left + 140, 1800, from_above(shape)),
@@ -214,38 +220,44 @@ table page_style(size: Paper) -> Html {
   :tabloid => "<style>@page \{ margin: 0; size: 17in 11in }</style>"
 }
 
-// The panels of one piece of card, from left to right.
-fn strip_from(first: Panel) -> List<Panel> {
-  var panels: List<Panel> = [first]
+// One of the box's five pieces: its first panel, and where its top left corner is on its sheet.
+data Piece { first: Panel, left: Int, top: Int }
+
+// These run from left to right.
+fn Piece.panels(self) -> List<Panel> {
+  var panels: List<Panel> = [@first]
   while fold.crease_after(panels[panels.size - 1]) is some((_, next)) { panels.push(next) }
   panels
 }
 
-fn width_from(shape: Shape, first: Panel) -> Int {
-  strip_from(first).sum(panel => shape.width_of(panel))
+fn Piece.width(self, shape: Shape) -> Int { @panels().sum(panel => shape.width_of(panel)) }
+
+// The outline, measured from the piece's own corner.
+fn Piece.corners(self, shape: Shape) -> List<(Int, Int)> { outline.corners(shape, @panels()) }
+
+// Where one of its panels begins on the sheet.
+fn Piece.left_of(self, shape: Shape, panel: Panel) -> Int {
+  panels = @panels()
+  position = panels.find(panel) else panic("the piece has this panel")
+  @left + panels[..position].sum(earlier => shape.width_of(earlier))
 }
 
-fn piece(design: Design, first: Panel, left: Int, top: Int) -> Html {
+fn box_piece(design: Design, piece: Piece) -> Html {
   // Every piece is 7 mm from the paper's edges, and leaves 10 mm more for the caption below it.
-  proved require left >= 70 and top >= 70
-  proved require left + width_from(design.plan.shape, first) <= design.paper.width - 70
-  proved require top + design.plan.shape.height_of(first) <= design.paper.height - 170
+  proved require piece.left >= 70 and piece.top >= 70
+  proved require piece.left + piece.width(design.plan.shape) <= design.paper.width - 70
+  proved require piece.top + design.plan.shape.height_of(piece.first) <= design.paper.height - 170
 
   shape = design.plan.shape
-  panels = strip_from(first)
-  var printed = List<Html>(), creases = List<Html>(), x = 0
-  for panel in panels {
-    printed.push("""
-      <g id="{panel.name}" transform="translate({x} 0)">{printed_side(design, panel)}</g>
-      """)
-    x += shape.width_of(panel)
-    if fold.crease_after(panel) is some((kind, _)) {
-      height = shape.height_of(panel)
-      creases.push(crease(kind, (x, 0), (x, height), "M{x} {height + 6} v24"))
-    }
-  }
+  sections = piece.panels().map(panel => Section {
+    name: panel.name,
+    breadth: shape.width_of(panel),
+    printed: printed_side(design, panel),
+    crease: fold.crease_after(panel)?.0,
+  })
 
-  cut_out(left, top, printed + creases, outline.corners(shape, panels))
+  content = strip(sections, :across, shape.height_of(piece.first))
+  cut_out(piece.left, piece.top, content, piece.corners(shape))
 }
 
 // The stand's parts run down the sheet, as they're too long to stand side by side.
@@ -257,21 +269,45 @@ fn stand_piece(design: Design, left: Int, top: Int) -> Html {
     <= design.paper.height - 410
 
   shape = design.plan.shape
-  length = stand.length(shape)
-  var printed = List<Html>(), creases = List<Html>(), y = 0
-  for part in Part.all {
-    printed.push("""
-      <g id="{part.name}" transform="translate(0 {y})">{art.stand_part(design, part)}</g>
-      """)
-    y += stand.width_of(shape, part)
-    if stand.crease_after(part) is some((kind, _)) {
-      creases.push(crease(kind, (0, y), (length, y), "M{length + 6} {y} h24"))
-    }
-  }
+  sections = Part.all.map(part => Section {
+    name: part.name,
+    breadth: stand.width_of(shape, part),
+    printed: art.stand_part(design, part),
+    crease: stand.crease_after(part)?.0,
+  })
 
   // Without a dark ground, the paper shows between two parts as a hairline, which hides the dashes.
-  whole = Rect.at(0, 0, length, y)
-  cut_out(left, top, [svg.fill(whole, cloth.night)] + printed + creases, whole.corners())
+  whole = Rect.at(0, 0, stand.length(shape), sections.sum(section => section.breadth))
+  content = [svg.fill(whole, cloth.night)] + strip(sections, :down, whole.width())
+  cut_out(left, top, content, whole.corners())
+}
+
+// A panel of the box or a part of the stand, with the crease between it and the next.
+data Section { name: Literal, breadth: Int, printed: Html, crease: Fold? }
+
+// The way that a piece's sections follow each other on the sheet.
+type Direction = across | down
+
+fn Direction.point(self, along: Int, aside: Int) -> (Int, Int) {
+  match self {
+    :across => (along, aside)
+    :down => (aside, along)
+  }
+}
+
+// Prints the sections edge to edge, and then their creases over them.
+fn strip(sections: [Section], direction: Direction, crease_length: Int) -> List<Html> {
+  var printed = List<Html>(), creases = List<Html>(), along = 0
+  for section in sections {
+    (x, y) = direction.point(along, 0)
+    printed.push("""
+      <g id="{section.name}" transform="translate({x} {y})">{section.printed}</g>
+      """)
+    along += section.breadth
+    if section.crease is some(kind) { creases.push(crease(kind, direction, along, crease_length)) }
+  }
+
+  printed + creases
 }
 
 fn cut_out(left: Int, top: Int, content: [Html], corners: [(Int, Int)]) -> Html {
@@ -325,7 +361,13 @@ fn glue_patch(shape: Shape, tab: Panel, corners: [(Int, Int)]) -> Html {
 }
 
 // The line is faint, as it stays on the finished box. The tick beyond its end is cut away.
-fn crease(kind: Fold, start: (Int, Int), end: (Int, Int), tick: Str) -> Html {
+fn crease(kind: Fold, direction: Direction, along: Int, length: Int) -> Html {
+  (start, end) = (direction.point(along, 0), direction.point(along, length))
+  tick = match direction {
+    :across => "M{along} {length + 6} v24"
+    :down => "M{length + 6} {along} h24"
+  }
+
   dashes = match kind {
     :mountain => "30 12 2 12"
     :valley => "16 14"
