@@ -1,8 +1,8 @@
 // The pages to print or cut: where each piece of card goes, and the words round it.
 import markup
 import ./card { Piece, box_piece, pencil, stand_piece }
-import ./cloth
-import ./fold { Panel, Shape }
+import ./diagram
+import ./fold { Panel }
 import ./layout { Design }
 import ./outline
 import ./paper { Paper }
@@ -62,7 +62,7 @@ pub fn probe(design: Design) -> Text {
     box_piece(design, Piece { first: :probe, left: probe_left, top: 180 }),
     svg.text(probe_left + fold.probe_size + 40, 330, 36, pencil, "E: the probe"),
     svg.moved(left, 620, instructions()),
-    svg.moved(left + 140, 1800, from_above(shape)),
+    svg.moved(left + 140, 1800, diagram.box_from_above(shape)),
   ])
 }
 
@@ -86,44 +86,6 @@ fn instructions() -> Html {
   Html.join(lines)
 }
 
-// The box half open, at half size, with the left end of its face at the origin.
-fn from_above(shape: Shape) -> Html {
-  var parts = List<Html>()
-  for panel in Panel.all {
-    stance = shape.stance(panel)
-    width = shape.width_of(panel)
-    ends = [0, width].map(along => {
-      across = stance.start.across + stance.heading.across * along
-      deep = stance.start.deep + stance.heading.deep * along
-      (across / 2 + deep * 3 / 10, -deep * 4 / 10)
-    })
-
-    is_glued = not panel.letter.is_empty() and panel is not :jacket
-    parts.push(svg.stroke("M{svg.points(ends)}", pencil, if is_glued { 11.0 } else { 3.0 }))
-    if not is_glued { continue }
-    (dx, dy) = match panel {
-      :left_tab | :wall_foot => (-40, 0)
-      :probe => (0, 46)
-      else => (0, -18)
-    }
-
-    (x, y) = ((ends[0].0 + ends[1].0) / 2, (ends[0].1 + ends[1].1) / 2)
-    parts.push(svg.text(x + dx, y + dy, 36, pencil, panel.letter, :middle))
-  }
-
-  parts.push(
-    svg.text(
-      shape.width / 4,
-      56,
-      36,
-      pencil,
-      "the face, with the box half open and seen from above",
-      :middle,
-    )
-  )
-  Html.join(parts)
-}
-
 // A deep box's stand takes most of the sheet's height, and a shallow one's most of its width.
 // Either leaves room for five lines below it, and for the diagram beside its base.
 pub fn the_stand(design: Design) -> Text {
@@ -141,7 +103,7 @@ pub fn the_stand(design: Design) -> Text {
     parts.push(svg.text(paper.margin, top + 62 + 49 * i, 36, pencil, step))
   }
 
-  parts.push(svg.moved(right + 130, paper.margin + 260, on_its_stand(shape)))
+  parts.push(svg.moved(right + 130, paper.margin + 260, diagram.stand_from_the_right(shape)))
   sheet(design, 4, "the stand", parts)
 }
 
@@ -152,45 +114,6 @@ const stand_steps: List<Text> = [
   "4. Glue the back of H, the other brim, to the back of the base, exactly flush with its free edge. The floor rises like a step.",
   "5. When it's dry, lower the open box over the step, until it rests on both brims. To post it, lift the box off and fold the step flat.",
 ]
-
-// The stand and the bottom of the box, seen from the right, with the foot of the step at the
-// origin. It's drawn for a box of the least depth, and a little smaller than life.
-fn on_its_stand(shape: Shape) -> Html {
-  model = Shape { ..shape, depth: fold.min_depth }
-  var parts = List<Html>()
-  for part in Part.all {
-    stance = stand.stance(model, part)
-    layer = if part is :base { 8 } else { 0 }
-    ends = [0, stand.width_of(model, part)].map(along => {
-      deep = stance.deep + stance.heading.deep * along
-      high = stance.high + stance.heading.high * along
-      (deep * 9 / 10, layer - high * 9 / 10)
-    })
-
-    is_glued = not part.letter.is_empty()
-    parts.push(svg.stroke("M{svg.points(ends)}", pencil, if is_glued { 11.0 } else { 3.0 }))
-    if is_glued {
-      x = (ends[0].0 + ends[1].0) / 2
-      parts.push(svg.text(x + 10 * x.sign(), -18, 36, pencil, part.letter, :middle))
-    }
-  }
-
-  floor = stand.width_of(model, :floor) * 9 / 10
-  for (x, name) in [(-12, "face"), (floor + 12, "sky")] {
-    parts.push(svg.stroke("M{x} -8 V-190", cloth.orange, 5.0))
-    parts.push(svg.text(x, -208, 36, pencil, name, :middle))
-  }
-
-  for (y, size, label) in [
-    (-86, 36, "floor"),
-    (46, 36, "base"),
-    (96, 30, "in place, seen from the right"),
-  ] {
-    parts.push(svg.text(floor / 2, y, size, pencil, label, :middle))
-  }
-
-  Html.join(parts)
-}
 
 fn sheet(design: Design, number: Int, subject: Str, content: [Html]) -> Text {
   name = "{number} of 4: {subject}"
