@@ -28,12 +28,12 @@ pub fn drawings(design: Design, with_cuts: Bool) -> Drawings {
 
 fn draw(file: BoxFile, design: Design) -> Text {
   match file {
-    :face => sheets.face(design)
-    :sky => sheets.sky(design)
-    :probe => sheets.probe(design)
-    :stand => sheets.the_stand(design)
+    :face => sheets.face_sheet(design)
+    :sky => sheets.sky_sheet(design)
+    :probe => sheets.probe_sheet(design)
+    :stand => sheets.stand_sheet(design)
     :preview => preview.stages(design)
     :opening => preview.animation(design)
-    :cuts => sheets.for_a_machine(design)
+    :cuts => sheets.cuts_page(design)
   }
 }

@@ -12,41 +12,16 @@ import ./svg
 // Sheet 1 has just this piece. The machine's cuts are measured from it too.
 const face_piece = Piece { first: :left_tab, left: paper.margin, top: paper.margin }
 
-pub fn face(design: Design) -> Text {
+pub fn face_sheet(design: Design) -> Text {
   sheet(design, 1, "the face", [box_piece(design, face_piece)])
 }
 
-// A closed line, measured from a place on the sheet.
-pub data Cut { left: Int, top: Int, path: Text }
-
-// What's cut on sheet 1. The outline is last, so that the card is held while the windows are cut.
-pub fn face_cuts(design: Design) -> List<Cut> {
-  shape = design.plan.shape
-  windows = outline.windows(design.plan)
-  face_left = face_piece.left_of(shape, :face)
-  holes = (windows.letters + [windows.porthole]).map(hole => {
-    Cut { left: face_left, top: face_piece.top, path: hole.path }
-  })
-
-  edge = svg.polygon(face_piece.corners(shape))
-  holes + [Cut { left: face_piece.left, top: face_piece.top, path: edge }]
-}
-
-// A cutting machine follows every line that it's given, so this page has no caption or rule.
-pub fn for_a_machine(design: Design) -> Text {
-  lines = face_cuts(design).map(cut => {
-    svg.moved(cut.left, cut.top, svg.stroke(cut.path, "#000000", 1.0))
-  })
-
-  svg.document("{design.text()} (the face's cuts)", design.paper.width, design.paper.height, lines)
-}
-
-pub fn sky(design: Design) -> Text {
+pub fn sky_sheet(design: Design) -> Text {
   piece = Piece { first: :left_wall, left: paper.margin + fold.tab_width, top: paper.margin }
   sheet(design, 2, "the sky", [box_piece(design, piece)])
 }
 
-pub fn probe(design: Design) -> Text {
+pub fn probe_sheet(design: Design) -> Text {
   shape = design.plan.shape
   left = paper.margin + shape.depth + 100
   strut = Piece { first: :wall_foot, left, top: 260 }
@@ -61,12 +36,12 @@ pub fn probe(design: Design) -> Text {
     svg.text((left + strut_end) / 2, 450, 36, pencil, "the strut", :middle),
     box_piece(design, Piece { first: :probe, left: probe_left, top: 180 }),
     svg.text(probe_left + fold.probe_size + 40, 330, 36, pencil, "E: the probe"),
-    svg.moved(left, 620, instructions()),
+    svg.moved(left, 620, box_instructions()),
     svg.moved(left + 140, 1800, diagram.box_from_above(shape)),
   ])
 }
 
-const steps: List<Text> = [
+const box_steps: List<Text> = [
   "1. Print all four sheets on card at 100%, and check the 50 mm rule on each.",
   "2. Score the creases, each marked by a tick. Cut out the box's five pieces, and every crossed window.",
   "3. Bend each crease both ways. Leave dash-dot creases as mountains, and dashed as valleys.",
@@ -80,15 +55,15 @@ const steps: List<Text> = [
   "10. Make the stand, as sheet 4 says. It holds the open box square on a shelf.",
 ]
 
-fn instructions() -> Html {
+fn box_instructions() -> Html {
   var lines: List<Html> = [svg.text(0, 0, 56, pencil, "Last Message in Paper")]
-  for i, step in steps { lines.push(svg.text(0, 90 + 62 * i, 38, pencil, step)) }
+  for i, step in box_steps { lines.push(svg.text(0, 90 + 62 * i, 38, pencil, step)) }
   Html.join(lines)
 }
 
 // A deep box's stand takes most of the sheet's height, and a shallow one's most of its width.
 // Either leaves room for five lines below it, and for the diagram beside its base.
-pub fn the_stand(design: Design) -> Text {
+pub fn stand_sheet(design: Design) -> Text {
   shape = design.plan.shape
   right = paper.margin + stand.length(shape)
   var parts: List<Html> = [stand_piece(design, paper.margin, paper.margin)], top = paper.margin
@@ -137,4 +112,29 @@ table page_style(size: Paper) -> Html {
   :letter  => "<style>@page \{ margin: 0; size: 11in 8.5in }</style>"
   :a3      => "<style>@page \{ margin: 0; size: 420mm 297mm }</style>"
   :tabloid => "<style>@page \{ margin: 0; size: 17in 11in }</style>"
+}
+
+// A closed line, measured from a place on the sheet.
+pub data Cut { left: Int, top: Int, path: Text }
+
+// What's cut on sheet 1. The outline is last, so that the card is held while the windows are cut.
+pub fn face_cuts(design: Design) -> List<Cut> {
+  shape = design.plan.shape
+  windows = outline.windows(design.plan)
+  face_left = face_piece.left_of(shape, :face)
+  holes = (windows.letters + [windows.porthole]).map(hole => {
+    Cut { left: face_left, top: face_piece.top, path: hole.path }
+  })
+
+  edge = svg.polygon(face_piece.corners(shape))
+  holes + [Cut { left: face_piece.left, top: face_piece.top, path: edge }]
+}
+
+// A cutting machine follows every line that it's given, so this page has no caption or rule.
+pub fn cuts_page(design: Design) -> Text {
+  lines = face_cuts(design).map(cut => {
+    svg.moved(cut.left, cut.top, svg.stroke(cut.path, "#000000", 1.0))
+  })
+
+  svg.document("{design.text()} (the face's cuts)", design.paper.width, design.paper.height, lines)
 }

@@ -3,16 +3,16 @@ import ./design_helpers { design_for }
 test "the machine's page has a thin black line for each letter, the porthole and the outline" {
   (text, letters) = each(("I", 1), ("GOOD NIGHT EARTH", 14), ("THANK YOU FOR LISTENING", 20))
   design = design_for(text, each(Paper.all))
-  page = for_a_machine(design)
+  page = cuts_page(design)
   expect face_cuts(design).size == letters + 2
   expect page.count(` Z" fill="none" stroke="#000000" stroke-width="1"/>`) == letters + 2
   expect page.count("<path ") == letters + 2
-  expect page.lines()[0] == face(design).lines()[0]  // This has the page's size and scale.
+  expect page.lines()[0] == face_sheet(design).lines()[0]  // This has the page's size and scale.
 }
 
 test "the machine cuts sheet 1's windows, then its porthole, and last its outline" {
   design = design_for("GOOD NIGHT EARTH", :a4)
-  sheet_1 = face(design)
+  sheet_1 = face_sheet(design)
   cuts = face_cuts(design)
   for i, hole in cuts[..15] {
     expect (hole.left, hole.top) == (150, 70)
