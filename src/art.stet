@@ -25,6 +25,7 @@ pub fn panel(design: Design, which: Panel) -> Html {
     :left_tab | :right_tab => Html.join([])
   }
 
+  // The sky has to begin with this clip, under this name, to make `preview.mark`.
   svg.clipped(which.name, svg.polygon(outline.corners(shape, [which])), art)
 }
 

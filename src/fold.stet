@@ -27,6 +27,9 @@ pub data Shape { width: Span, height: Span, depth: Depth }
 fn Shape.hover(self) -> Int { @depth / 3 }
 
 // The letter names the place where a panel is glued.
+//
+// Add any new panel at the end, and leave the sky its name. Its number and name are in
+// `preview.mark`, by which a run tells its own pictures from the user's.
 pub table Panel | letter: Str {
   left_tab      | "A"
   face          | ""

@@ -14,11 +14,20 @@ const wall_color = "#efe6d4"
 const caption_color = "#1c2a6b"
 const border = 120
 
-// A run knows its own pictures by this, which both have always had in their first bytes.
+// A run tells its own pictures from the user's by this text in their first bytes. Every version has
+// written it, and users still have those pictures, so the mark can't change to suit the code.
+//
+// Nothing writes it on purpose. It's just how the definition of the first panel comes out:
+//   <defs><g id='panel5'>     from `panels`, since `far_to_near` begins with the sky, which is
+//                             number 5 in `fold.Panel`
+//   <clipPath id="sky-edge">  from `svg.clipped`, which `art.panel` calls with the panel's name
+// A change to any of those, even to a quote mark, would make a run take its own new pictures for
+// the user's, and refuse their folder. So would putting much more before the definitions.
 pub const mark = `<defs><g id='panel5'><clipPath id="sky-edge">`
 pub const mark_within = 4096
 
-// What can be seen from the front or the right, in the order that it's painted.
+// What can be seen from the front or the right, in the order that it's painted. The sky has to be
+// first, to make `mark`.
 const far_to_near: List<Panel> = [
   :sky,
   :left_wall,
@@ -158,7 +167,8 @@ fn sliding(distance: Int, content: Html) -> Html {
   "<g transform='scale({distance} 1)'><g transform='translate(1 0)'>{motion}{shrunk}</g></g>"
 }
 
-// Defines each panel as it is once it's been cut out, and these parts of the stand.
+// Defines each panel as it is once it's been cut out, and these parts of the stand. The start of
+// this is `mark`, so keep the tags exactly as they are, single quotes and all.
 fn panels(design: Design, stand_parts: [Part]) -> Html {
   var defined = List<Html>()
   for panel in far_to_near {

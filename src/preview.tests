@@ -41,3 +41,16 @@ test "only the last of the stages has the stand, and the animation has none" {
 test "an everyday message's captions are all full size" {
   expect stages(design_for(each("x", "Good luck in Australia, Sam"))).count(`font-size="100"`) == 6
 }
+
+// If this fails, undo the change to what's drawn, and leave the text here alone. `mark` says why.
+test "both pictures begin with the mark that users' older pictures have" {
+  older_mark = `<defs><g id='panel5'><clipPath id="sky-edge">`
+  expect mark == older_mark
+
+  // The second has a long title, which comes before the mark.
+  design = design_for(each("x", "&&&&&&&&&&&&&&& ".repeat(3)), :a3)
+  for picture in [stages(design), animation(design)] {
+    has_the_mark = picture.first_bytes(mark_within).contains(older_mark)
+    expect has_the_mark
+  }
+}

@@ -41,6 +41,9 @@ pub fn ring(centre: Point, radius: F64, color: Str, width: F64) -> Html {
 }
 
 // Shows only what's inside the path, less any holes in it. The name has to be unique in the file.
+//
+// The first tag is part of `preview.mark`, by which a run tells its own pictures from the user's.
+// So keep it exactly as it is, double quotes and all.
 pub fn clipped(name: Literal, path: Str, content: Html) -> Html {
   """
     <clipPath id="{name}-edge"><path d="{path}" clip-rule="evenodd"/></clipPath><g clip-path="url(#{name}-edge)">{content}</g>
