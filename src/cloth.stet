@@ -13,14 +13,14 @@ pub const ochre = "#dda63a"
 pub const orange = "#e4671d"
 pub const cream = "#fdf1d3"
 
-pub fn between(edit rng: Rng, low: F64, high: F64) -> F64 { low + (high - low) * rng.float() }
+fn between(edit rng: Rng, low: F64, high: F64) -> F64 { low + (high - low) * rng.float() }
 
-pub fn somewhere_in(edit rng: Rng, area: Rect) -> Point {
+fn somewhere_in(edit rng: Rng, area: Rect) -> Point {
   x = between(edit rng, F64(area.left), F64(area.right))
   Point { x, y: between(edit rng, F64(area.top), F64(area.bottom)) }
 }
 
-pub fn polar(centre: Point, radius: F64, angle: F64) -> Point {
+fn polar(centre: Point, radius: F64, angle: F64) -> Point {
   Point { x: centre.x + radius * angle.cos(), y: centre.y + radius * angle.sin() }
 }
 
@@ -114,7 +114,7 @@ fn spikes(centre: Point, points: Int, outer: F64, inner: F64, tilt: F64 = 0.0) -
 }
 
 // Points on a circle, which fall between the spikes of a star that has as many.
-pub fn around(centre: Point, count: Int, radius: F64) -> List<Point> {
+fn around(centre: Point, count: Int, radius: F64) -> List<Point> {
   List.filled_by(count, i => polar(centre, radius, tau * (F64(i) + 0.5) / F64(count) - pi / 2.0))
 }
 

@@ -228,8 +228,10 @@ pub proof fn nothing_sticks_out(shape: Shape, panel: Panel, distance: Int) {
   claim 0 < shape.height_of(panel) <= shape.height
 }
 
-// Seen straight on, only the face is ever in front of the sky between the strut and the right tab.
-// The other parts stay to one side of that stretch, and are no deeper than the sky.
+// In the open box, seen straight on, only the face is in front of the sky between the strut and the
+// right tab. `plan.nothing_gets_in_the_way` is only about the letters and their own stars. This
+// adds the rest of that stretch, where `art.sky` scatters smaller stars and trusts that it's all
+// clear.
 pub proof fn the_sky_is_clear(shape: Shape, panel: Panel, distance: Int) {
   require 0 <= distance <= shape.width_of(panel), panel is not :face | :sky
   claim spot(shape, panel, distance).across <= strut_reach

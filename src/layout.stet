@@ -18,6 +18,10 @@ const margin = 3
 const window_height = font.ink_height + 2 * margin
 const half_letter = font.max_ink_width / 2
 
+// A message within both of these limits is short, and README.md promises that it fits on any paper.
+const short_message_letters = 20
+const short_word_letters = 8
+
 // A ring's least radius, in tenths of how far its words reach above and below the middle. A word
 // that went far round its ring would be hard to read, so a tight curve is the last resort.
 table Curve | least_radius: Int {
@@ -59,7 +63,8 @@ pub fn arrange(words: Message, paper: Paper) -> Design {
 
 // A short message has to fit on every paper, even if that takes a tight curve.
 fn curves_for(words: Message) -> List<Curve> {
-  is_short = letter_count(words) <= 20 and words.all(word => word.size <= 8)
+  is_short = letter_count(words) <= short_message_letters
+    and words.all(word => word.size <= short_word_letters)
   if is_short { [:gentle, :tight] } else { [:gentle] }
 }
 
@@ -79,10 +84,14 @@ fn best_design(words: Message, curve: Curve, paper: Paper) -> Design? {
 }
 
 // Large letters, a clear pause between their exits and a ring for each word all compete for width.
+// Their weights are a matter of taste, and were found by looking at previews. No rule rests on
+// them, but other weights would give many messages another box.
 fn merit(design: Design) -> F64 {
-  long_pause = 40
+  size_weight = 0.9   // Letters twice as tall are worth a little less than a pause twice as long.
+  rings_weight = 1.7  // Twice the rings are worth a pause over three times as long.
+  long_pause = 40     // Beyond 4 mm, a longer pause counts for nothing.
   pause = min(step(design.plan.shape, design.unit, design.plan.slots.size), long_pause)
-  F64(design.unit).pow(0.9) * F64(pause) * F64(design.rings.size).pow(1.7)
+  F64(design.unit).pow(size_weight) * F64(pause) * F64(design.rings.size).pow(rings_weight)
 }
 
 fn letter_count(words: [Word]) -> Int { words.sum(word => word.size) }

@@ -16,7 +16,7 @@ import ./layout { Design }
 import ./plan
 
 const brim_width = 80
-pub const step_height = 80
+const step_height = 80
 
 // The floor is this much smaller than the box. Any less, and one that's made 0.5 mm too large would
 // jam in the thickest card. Much more, and one that's made too small would let the box lean.
