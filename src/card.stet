@@ -15,21 +15,25 @@ const glue_color = "#ece7dc"
 // One of the box's five pieces: its first panel, and where its top left corner is on its sheet.
 pub data Piece { first: Panel, left: Int, top: Int }
 
-// These run from left to right.
-fn Piece.panels(self) -> List<Panel> {
-  var panels: List<Panel> = [@first]
+// The panels of one piece, from left to right.
+fn panels_from(first: Panel) -> List<Panel> {
+  var panels: List<Panel> = [first]
   while fold.crease_after(panels[panels.size - 1]) is some((_, next)) { panels.push(next) }
   panels
 }
 
-pub fn Piece.width(self, shape: Shape) -> Int { @panels().sum(panel => shape.width_of(panel)) }
+pub fn Piece.width(self, shape: Shape) -> Int {
+  panels_from(@first).sum(panel => shape.width_of(panel))
+}
 
 // The outline, measured from the piece's own corner.
-pub fn Piece.corners(self, shape: Shape) -> List<(Int, Int)> { outline.corners(shape, @panels()) }
+pub fn Piece.corners(self, shape: Shape) -> List<(Int, Int)> {
+  outline.corners(shape, panels_from(@first))
+}
 
 // Where one of its panels begins on the sheet.
 pub fn Piece.left_of(self, shape: Shape, panel: Panel) -> Int {
-  panels = @panels()
+  panels = panels_from(@first)
   position = panels.find(panel) else panic("the piece has this panel")
   @left + panels[..position].sum(earlier => shape.width_of(earlier))
 }
@@ -41,7 +45,7 @@ pub fn box_piece(design: Design, piece: Piece) -> Html {
   proved require piece.top + design.plan.shape.height_of(piece.first) <= design.paper.height - 170
 
   shape = design.plan.shape
-  sections = piece.panels().map(panel => Section {
+  sections = panels_from(piece.first).map(panel => Section {
     name: panel.name,
     breadth: shape.width_of(panel),
     printed: printed_side(design, panel),
