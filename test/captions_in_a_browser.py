@@ -8,7 +8,7 @@ import xml.etree.ElementTree as ElementTree
 
 import letters
 import messages
-from build_from_sheets import bounds, gap, margin, numbers, pairs
+from drawing import bounds, gap, margin, numbers, pairs
 from in_a_browser import browse, colors_in, paint, source
 
 # The deepest boxes have the narrowest pictures, and their stands come closest to the last caption.

@@ -11,17 +11,13 @@ import re
 import xml.etree.ElementTree as ElementTree
 
 import messages
-from build_from_sheets import CASES, Box, bounds, gap, margin, moved, numbers, pairs
-from stand_from_sheets import FLOOR, FRONT_BRIM, FRONT_RISER, read_stand
+from card import FLOOR, FRONT_BRIM, FRONT_RISER, Box, read_stand
+from drawing import bounds, gap, margin, moved, numbers, pairs, tag
 
 IDENTITY = (1, 0, 0, 1, 0, 0)
 
 # These have the fewest exits to choose the preview's moments from.
 SHORTEST = [(letter * size, "a4") for letter in "W!" for size in (1, 2, 3)]
-
-
-def tag(element):
-    return element.tag.partition("}")[2]
 
 
 def matrix_of(kind, values):
@@ -218,6 +214,6 @@ def check(text, paper):
     assert angles == sorted(angles[:opened]) + sorted(angles[opened:], reverse=True), "it doesn't open and shut"
 
 
-for case in [*CASES, *SHORTEST, *messages.generated(1, 24)]:
+for case in [*messages.FIXED, *SHORTEST, *messages.generated(1, 24)]:
     print(*case)
     check(*case)

@@ -10,11 +10,8 @@ import sys
 import xml.etree.ElementTree as ElementTree
 
 import messages
-from build_from_sheets import CASES, Box, bounds, descendants, moved, of_class, pairs
-
-
-def tag(element):
-    return element.tag.removeprefix("{http://www.w3.org/2000/svg}")
+from card import Box
+from drawing import bounds, descendants, moved, of_class, pairs, tag
 
 
 def follow(path, dx, dy):
@@ -80,6 +77,6 @@ def check(text, paper):
 
 
 seed = int(sys.argv[1]) if len(sys.argv) > 1 else 0
-for case in [*CASES, *messages.generated(seed, 24)]:
+for case in [*messages.FIXED, *messages.generated(seed, 24)]:
     print(*case)
     check(*case)

@@ -18,7 +18,8 @@ import xml.etree.ElementTree as ElementTree
 
 import letters
 import messages
-from build_from_sheets import Box, contrast, descendants, moved, numbers
+from card import Box
+from drawing import contrast, descendants, moved, numbers
 
 BROWSER = shutil.which("chromium") or shutil.which("chromium-browser") or shutil.which("google-chrome")
 SHEETS = ["1-face", "2-sky", "3-probe"]

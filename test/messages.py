@@ -8,6 +8,23 @@ import letters
 
 PAPERS = {"a4": (297, 210), "letter": (279.4, 215.9), "a3": (420, 297), "tabloid": (431.8, 279.4)}
 
+FIXED = [
+    ("X", "letter"),
+    ("BYE", "tabloid"),
+    ("GOOD NIGHT EARTH", "a4"),
+    ("¡ADIÓS, ÇA & ♥!", "a4"),
+    ("UNFORGETTABLE", "a4"),
+    ("THANK YOU FOR LISTENING", "letter"),
+    ("I ♥ GRANDMA ALWAYS X O X O X", "letter"),
+    ("REMEMBER ME TO THE PALE BLUE DOT", "a4"),
+    ("MY BATTERY IS LOW AND IT'S GETTING DARK", "a3"),
+    ("SO LONG AND THANKS FOR ALL THE FISH, SEE YOU OUT THERE", "a3"),
+    # Between them, these have every character in letters.txt.
+    ("ABCDE FGHIJ KLMNO PQRST", "a4"),
+    ("UVWXYZ Ø0123 456789", "letter"),
+    ("&♥?., '-:!¡¿ ÀÉÎÑÜÅŠÇ", "tabloid"),
+]
+
 # Besides the whole font: the widest letter, the narrowest, and the two side by side.
 ALPHABETS = [list(letters.SPECIMEN)] * 3 + ["W", "!", "W!.Ç"]
 

@@ -1,8 +1,7 @@
 #!/usr/bin/env python3
 """Makes the stand from its sheet, sets the box from the other three on it, and pushes the box over.
 
-Like build_from_sheets.py, this only knows what's drawn, in tenths of a millimetre. A point of the
-stand seen from the right is a complex number: back, and up.
+Like build_from_sheets.py, this only knows what's drawn, in tenths of a millimetre.
 """
 import cmath
 import itertools
@@ -12,12 +11,9 @@ import sys
 import xml.etree.ElementTree as ElementTree
 
 import messages
-from build_from_sheets import (
-    CASES, Box, Piece, bounds, colors, contrast, cross, fold_direction, gap, ink, margin, moved, of_class, pairs,
-    read_sheet,
-)
+from card import BACK_BRIM, BACK_RISER, BASE, FLOOR, FRONT_BRIM, FRONT_RISER, Box, read_stand
+from drawing import colors, contrast, cross, gap, ink, margin, moved, of_class
 
-BASE, BACK_BRIM, BACK_RISER, FLOOR, FRONT_RISER, FRONT_BRIM = range(6)
 THICKNESSES, ERRORS = (2, 3, 4), (-5, 0, 5)
 
 # The deepest and the shallowest boxes leave the least room on the sheet, and the most play.
@@ -29,38 +25,6 @@ DIRECTIONS = [
     "TO PRESS IT FLAT, HOLD THE BOX WITH ITS WINDOWS FACING YOU",
     "AND THE PROBE ON YOUR LEFT. THEN PUSH ITS FRONT TO YOUR LEFT.",
 ]
-
-
-class Stand(Piece):
-    """A rectangle whose creases run across the sheet, so that its parts lie one below another."""
-
-    def __init__(self, group):
-        self.group, self.parts = group, group.findall("{*}g")
-        self.corners = pairs(group.find("{*}polygon[@class='cut']").get("points"))
-        self.box = _, _, self.length, bottom = bounds(self.corners)
-        assert self.corners == [(0, 0), (self.length, 0), (self.length, bottom), (0, bottom)]
-        self.creases = []
-        for line in group.findall("{*}line"):
-            left, y, right, y2 = (float(line.get(name)) for name in ["x1", "y1", "x2", "y2"])
-            assert (left, right, y2) == (0, self.length, y), "a crease isn't straight across"
-            self.creases.append((y, fold_direction(line)))
-        self.edges = [0] + [y for y, _ in self.creases] + [bottom]
-        self.widths = [b - a for a, b in itertools.pairwise(self.edges)]
-        for part, top, width in zip(self.parts, self.edges[:-1], self.widths, strict=True):
-            assert part.get("transform") == f"translate(0 {top:.0f})"
-            assert bounds(pairs(part[0][0].get("d"))) == (0, 0, self.length, width), "a part isn't all printed"
-
-    def raise_to(self, angle):
-        """Folds the base under and sets it on the shelf. A right angle raises the step fully."""
-        self.fold([math.pi, math.pi - angle, math.pi - angle, angle, angle], 0, 0, 1)
-
-    def looks(self, part):
-        return self.headings[part] * -1j
-
-
-def read_stand(paper):
-    (stand,) = read_sheet("box/4-stand.svg", paper, Stand)
-    return stand
 
 
 def check_folding(stand, built):
@@ -179,14 +143,13 @@ def check_in_place(stand, built):
     return max(leans)
 
 
-if __name__ == "__main__":
-    seed = int(sys.argv[1]) if len(sys.argv) > 1 else 2
-    for text, paper in [*CASES, *EXTREMES, *messages.generated(seed, 24)]:
-        built, stand = Box(text, paper), read_stand(paper)
-        print(text, paper)
-        check_folding(stand, built)
-        check_print(stand, built)
-        directions = read_directions(stand)
-        check_obeying(directions, built, text)
-        assert directions == DIRECTIONS
-        print(f"  leans by {check_in_place(stand, built) / 10:.2f} mm at most")
+seed = int(sys.argv[1]) if len(sys.argv) > 1 else 2
+for text, paper in [*messages.FIXED, *EXTREMES, *messages.generated(seed, 24)]:
+    built, stand = Box(text, paper), read_stand(paper)
+    print(text, paper)
+    check_folding(stand, built)
+    check_print(stand, built)
+    directions = read_directions(stand)
+    check_obeying(directions, built, text)
+    assert directions == DIRECTIONS
+    print(f"  leans by {check_in_place(stand, built) / 10:.2f} mm at most")

@@ -3,9 +3,9 @@
 import xml.etree.ElementTree as ElementTree
 
 import messages
-from build_from_sheets import moved, of_class
+from card import read_stand
+from drawing import moved, of_class
 from in_a_browser import check_margins, check_printing, paint, source
-from stand_from_sheets import read_stand
 
 # The first two have the tallest stand and the longest, which leave the least room for the rest.
 CASES = [("BYE", "a4"), ("GO DEAR THE JOURNEY THE", "letter"), ("BYE", "a3"), ("♥", "tabloid")]
