@@ -16,6 +16,8 @@ import letters
 import messages
 from drawing import bounds, cross, gap, ink, is_inside, margin, moved, numbers, of_class, pairs
 
+ACROSS, DOWN = 0, 1
+
 # The stand's parts, in their order down its sheet.
 BASE, BACK_BRIM, BACK_RISER, FLOOR, FRONT_RISER, FRONT_BRIM = range(6)
 
@@ -35,23 +37,34 @@ def fold_direction(line):
     return {(True, False): 1, (True,): -1}[tuple(dash > 5 for dash in dashes)]
 
 
-class Piece:
-    def __init__(self, group):
-        self.group = group
+class Strip:
+    """A piece of card whose creases are all parallel. It's measured from its own top left corner.
+
+    `place` is where that corner is on the sheet, and `texts` is what the sheet says, as (text, x, y).
+    A subclass gives the `axis` that its panels follow each other along, and which texts are labels.
+    """
+
+    def __init__(self, group, place, texts):
+        self.group, self.place = group, place
         self.corners = pairs(group.find("{*}polygon[@class='cut']").get("points"))
         self.box = bounds(self.corners)
         assert self.box[:2] == (0, 0)
+        along, aside, size = self.axis, 1 - self.axis, self.box[2:]
+
         self.creases = []
         for line in group.findall("{*}line"):
-            x, top, x2, bottom = (float(line.get(name)) for name in ["x1", "y1", "x2", "y2"])
-            assert (x2, top, bottom) == (x, 0, self.box[3]), "a crease isn't straight across"
-            self.creases.append((x, fold_direction(line)))
-        self.creases.sort()
-        self.edges = [0] + [x for x, _ in self.creases] + [self.box[2]]
-        self.marks = {
-            patch.find("{*}text").text: moved(bounds(pairs(patch[0].get("points"))), x, y)
-            for patch, x, y in of_class(group, "glue")
-        }
+            start, end = ((float(line.get(f"x{i}")), float(line.get(f"y{i}"))) for i in (1, 2))
+            assert (end[along], start[aside], end[aside]) == (start[along], 0, size[aside]), "a crease isn't straight across"
+            self.creases.append((start[along], fold_direction(line)))
+        assert self.creases == sorted(self.creases)
+        self.edges = [0] + [at for at, _ in self.creases] + [size[along]]
+
+        # A letter that's printed next to a panel says where that panel's back is glued.
+        nearby = [(text, (x - place[0], y - place[1])) for text, x, y in texts]
+        self.labels = [
+            "".join(text for text, point in nearby if start < point[along] < end and self.is_label_at(*point))
+            for start, end in itertools.pairwise(self.edges)
+        ]
 
     def fold(self, bends, x, place, heading):
         """Bends each crease, and sets the piece down with its point x at a place and heading."""
@@ -67,6 +80,22 @@ class Piece:
     def at(self, x):
         panel = sum(x > crease for crease, _ in self.creases)
         return self.points[panel] + (x - self.edges[panel]) * self.headings[panel], self.headings[panel]
+
+
+class Piece(Strip):
+    """One of the box's pieces, whose panels lie side by side, with their labels just above."""
+
+    axis = ACROSS
+
+    def __init__(self, group, place, texts):
+        super().__init__(group, place, texts)
+        self.marks = {
+            patch.find("{*}text").text: moved(bounds(pairs(patch[0].get("points"))), x, y)
+            for patch, x, y in of_class(group, "glue")
+        }
+
+    def is_label_at(self, x, y):
+        return -30 < y < 0
 
     def mark(self, letter):
         left, top, right, bottom = self.marks[letter]
@@ -88,6 +117,32 @@ class Piece:
         return all(start < x < end and is_inside((x, y), self.corners) for x in xs for y in ys)
 
 
+class Stand(Strip):
+    """A rectangle whose parts lie one below another, with their labels just to the right."""
+
+    axis = DOWN
+
+    def __init__(self, group, place, texts):
+        super().__init__(group, place, texts)
+        _, _, self.length, bottom = self.box
+        assert self.corners == [(0, 0), (self.length, 0), (self.length, bottom), (0, bottom)]
+        self.parts = group.findall("{*}g")
+        self.widths = [b - a for a, b in itertools.pairwise(self.edges)]
+        for part, top, width in zip(self.parts, self.edges[:-1], self.widths, strict=True):
+            assert part.get("transform") == f"translate(0 {top:.0f})"
+            assert bounds(pairs(part[0][0].get("d"))) == (0, 0, self.length, width), "a part isn't all printed"
+
+    def is_label_at(self, x, y):
+        return 0 < x - self.box[2] < 60
+
+    def raise_to(self, angle):
+        """Folds the base under and sets it on the shelf. A right angle raises the step fully."""
+        self.fold([math.pi, math.pi - angle, math.pi - angle, angle, angle], 0, 0, 1)
+
+    def looks(self, part):
+        return self.headings[part] * -1j
+
+
 def check_true_size(root, width, height):
     style = re.fullmatch(r"@page { margin: 0; size: (\S+)(mm|in) (\S+)\2 }", root.find("{*}style").text)
     scale = {"mm": 1, "in": 25.4}[style[2]]
@@ -105,18 +160,17 @@ def read_sheet(path, paper, kind=Piece):
     page = tuple(numbers(root.get("viewBox")))
     assert page == (0, 0, round(width * 10), round(height * 10))
     check_true_size(root, width, height)
-    found = [(kind(group), x, y) for group, x, y in of_class(root, "piece")]
-    boxes = [moved(piece.box, x, y) for piece, x, y in found]
+    texts = [(label.text, float(label.get("x")), float(label.get("y"))) for label in root.findall("{*}text")]
+    pieces = [kind(group, (x, y), texts) for group, x, y in of_class(root, "piece")]
+    boxes = [moved(piece.box, *piece.place) for piece in pieces]
     assert all(margin(page, box) >= 70 for box in boxes), "a piece is in the printer's margin"
     assert all(gap(a, b) >= 30 for a, b in itertools.combinations(boxes, 2)), "two pieces touch"
-    # A letter that's printed just above a panel says where that panel's back is glued.
-    labels = [(label.text, float(label.get("x")), float(label.get("y"))) for label in root.findall("{*}text")]
-    for piece, left, top in found:
-        piece.labels = [
-            "".join(text for text, x, y in labels if start < x - left < end and 0 < top - y < 30)
-            for start, end in itertools.pairwise(piece.edges)
-        ]
-    return [piece for piece, _, _ in found]
+    return pieces
+
+
+def read_stand(paper):
+    (stand,) = read_sheet("box/4-stand.svg", paper, Stand)
+    return stand
 
 
 def assemble(front, rear, strut, angle):
@@ -184,35 +238,3 @@ class Box:
         offset = assemble(self.front, self.rear, self.strut, angle)
         self.probe.fold([], self.probe.box[2] / 2, *self.strut.at(self.strut.mark("E")))
         return offset
-
-
-class Stand(Piece):
-    """A rectangle whose creases run across the sheet, so that its parts lie one below another."""
-
-    def __init__(self, group):
-        self.group, self.parts = group, group.findall("{*}g")
-        self.corners = pairs(group.find("{*}polygon[@class='cut']").get("points"))
-        self.box = _, _, self.length, bottom = bounds(self.corners)
-        assert self.corners == [(0, 0), (self.length, 0), (self.length, bottom), (0, bottom)]
-        self.creases = []
-        for line in group.findall("{*}line"):
-            left, y, right, y2 = (float(line.get(name)) for name in ["x1", "y1", "x2", "y2"])
-            assert (left, right, y2) == (0, self.length, y), "a crease isn't straight across"
-            self.creases.append((y, fold_direction(line)))
-        self.edges = [0] + [y for y, _ in self.creases] + [bottom]
-        self.widths = [b - a for a, b in itertools.pairwise(self.edges)]
-        for part, top, width in zip(self.parts, self.edges[:-1], self.widths, strict=True):
-            assert part.get("transform") == f"translate(0 {top:.0f})"
-            assert bounds(pairs(part[0][0].get("d"))) == (0, 0, self.length, width), "a part isn't all printed"
-
-    def raise_to(self, angle):
-        """Folds the base under and sets it on the shelf. A right angle raises the step fully."""
-        self.fold([math.pi, math.pi - angle, math.pi - angle, angle, angle], 0, 0, 1)
-
-    def looks(self, part):
-        return self.headings[part] * -1j
-
-
-def read_stand(paper):
-    (stand,) = read_sheet("box/4-stand.svg", paper, Stand)
-    return stand

@@ -8,7 +8,6 @@ import itertools
 import math
 import re
 import sys
-import xml.etree.ElementTree as ElementTree
 
 import messages
 from card import BACK_BRIM, BACK_RISER, BASE, FLOOR, FRONT_BRIM, FRONT_RISER, Box, read_stand
@@ -29,14 +28,7 @@ DIRECTIONS = [
 
 def check_folding(stand, built):
     assert min(stand.widths) >= 80, "a part is narrower than the box's tabs"
-    root = ElementTree.parse("box/4-stand.svg").getroot()
-    ((_, left, top),) = of_class(root, "piece")
-    labels = [(label.text, float(label.get("x")) - left, float(label.get("y")) - top) for label in root.findall("{*}text")]
-    beside = [
-        "".join(text for text, x, y in labels if start < y < end and 0 < x - stand.length < 60)
-        for start, end in itertools.pairwise(stand.edges)
-    ]
-    assert beside == ["", "G", "", "", "", "H"]
+    assert stand.labels == ["", "G", "", "", "", "H"]
 
     for degrees in range(181):
         stand.raise_to(math.radians(degrees))

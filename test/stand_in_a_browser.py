@@ -1,10 +1,8 @@
 #!/usr/bin/env python3
 """Has Chromium print and paint the stand's sheet, as in_a_browser.py does the others."""
-import xml.etree.ElementTree as ElementTree
-
 import messages
 from card import read_stand
-from drawing import moved, of_class
+from drawing import moved
 from in_a_browser import check_margins, check_printing, paint, source
 
 # The first two have the tallest stand and the longest, which leave the least room for the rest.
@@ -14,8 +12,7 @@ CASES = [("BYE", "a4"), ("GO DEAR THE JOURNEY THE", "letter"), ("BYE", "a3"), ("
 def check_beside_stand(paper):
     """Nothing runs into the stand from below or beside its base, or down into the sheet's caption."""
     stand, (width, height) = read_stand(paper), (round(10 * mm) for mm in messages.PAPERS[paper])
-    ((_, x, y),) = of_class(ElementTree.parse("box/4-stand.svg").getroot(), "piece")
-    _, top, right, bottom = moved(stand.box, x, y)
+    _, top, right, bottom = moved(stand.box, *stand.place)
     strips = [
         (0, bottom + 2, width, bottom + 25),
         (right + 2, 0, right + 35, top + stand.widths[0] - 2),
