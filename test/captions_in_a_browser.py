@@ -1,15 +1,13 @@
 #!/usr/bin/env python3
 """Has Chromium lay out preview.svg, and measures its captions. A pixel is a tenth of a millimetre."""
 import itertools
-import json
-import pathlib
 import re
 import xml.etree.ElementTree as ElementTree
 
 import letters
 import messages
+from browser import colors_in, paint, report_of, skip_without_chromium, source
 from drawing import bounds, gap, margin, numbers, pairs
-from in_a_browser import browse, colors_in, paint, source
 
 # The deepest boxes have the narrowest pictures, and their stands come closest to the last caption.
 CASES = [(" ".join(["WOW MOM"] * 7), "a3"), *(("♥", paper) for paper in messages.PAPERS)]
@@ -37,8 +35,7 @@ onload = () => {
 def measure(previews):
     """Returns the bounds of each preview's captions."""
     sized = "".join(svg.replace('width="100%" height="100%"', 'width="12000" height="12000"') for svg in previews)
-    pathlib.Path("page.html").write_text(f"<meta charset=utf-8><script>{MEASURER}</script><body>{sized}", "utf-8")
-    return json.loads(re.search(r"<body[^>]*>(.*)</body>", browse("page.html", "--dump-dom"))[1])
+    return report_of(f"<meta charset=utf-8><script>{MEASURER}</script><body>{sized}")
 
 
 def preview_of(text, paper):
@@ -67,6 +64,7 @@ def check_ground(preview, captions):
     assert all(set(colors_in(pixels)) == {"efe6d4"} for pixels in found), "a caption is on a picture"
 
 
+skip_without_chromium()
 cases = [*CASES, *FULL, *messages.generated(3, 16)]
 previews = [preview_of(*case) for case in cases]
 for font in FONTS:

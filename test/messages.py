@@ -25,6 +25,10 @@ FIXED = [
     ("&♥?., '-:!¡¿ ÀÉÎÑÜÅŠÇ", "tabloid"),
 ]
 
+# These are for the browser, which is slow. The first has the deepest box on the narrowest paper,
+# which pushes the instructions furthest right.
+ONE_FOR_EACH_PAPER = [("X", "letter"), ("GOOD NIGHT EARTH", "a4"), ("¡ADIÓS, ÇA & ♥!", "a3"), ("INCOMPREHENSIBLY SO", "tabloid")]
+
 # Besides the whole font: the widest letter, the narrowest, and the two side by side.
 ALPHABETS = [list(letters.SPECIMEN)] * 3 + ["W", "!", "W!.Ç"]
 
